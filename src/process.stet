@@ -1,0 +1,115 @@
+// The form of a process tree that the miner builds and a replay steps through, and what it means.
+// An activity is a number here. Each operator has two operands, and branches are shared, so that a
+// step of a replay only copies one path of the tree.
+
+pub type Operator = sequence | choice | concurrent | loop
+
+pub type Process = skip | activity(Int) | branch(Frozen<Branch>)
+
+// A loop's body is on the left, and the way back to its start is on the right.
+pub type Branch {
+  pub readonly operator: Operator,
+  pub readonly left: Process,
+  pub readonly right: Process,
+  is_optional: Bool,
+}
+  claim @is_optional == is_optional_pair(@operator, @left.is_optional(), @right.is_optional())
+
+// Whether `trace` is a complete run of the process. The package's claims rest on this definition.
+pub spec fn Process.allows(self, trace: [Int]) -> Bool {
+  decreases (@node_count(), trace.size)
+
+  match self {
+    :skip => trace.size == 0
+    :activity(activity) => trace.size == 1 and trace[0] == activity
+    :branch(branch) => {
+      (left, right) = (branch.left, branch.right)
+      match branch.operator {
+        :choice => left.allows(trace) or right.allows(trace)
+        :sequence => any at in 0..=trace.size {
+          left.allows(trace[..at]) and right.allows(trace[at..])
+        }
+        :concurrent => any first: List<Int> {
+          any second: List<Int> {
+            interleaves(trace, first, second) and left.allows(first) and right.allows(second)
+          }
+        }
+        :loop => left.allows(trace) or any again in 1..=trace.size {
+          any at in 0..=again {
+            left.allows(trace[..at]) and right.allows(trace[at..again]) and @allows(trace[again..])
+          }
+        }
+      }
+    }
+  }
+}
+
+// Whether `trace` is the other two woven together, each in its own order.
+pub spec fn interleaves(trace: [Int], first: [Int], second: [Int]) -> Bool {
+  claim if result { trace.size == first.size + second.size }
+
+  if trace.size == 0 { return first.size == 0 and second.size == 0 }
+  (first.size > 0 and first[0] == trace[0] and interleaves(trace[1..], first[1..], second))
+    or (second.size > 0 and second[0] == trace[0] and interleaves(trace[1..], first, second[1..]))
+}
+
+pub spec fn Process.node_count(self) -> Int {
+  claim result >= 1
+
+  if self is :branch(branch) { 1 + branch.left.node_count() + branch.right.node_count() } else { 1 }
+}
+
+pub fn join(operator: Operator, take left: Process, take right: Process) -> Process {
+  is_optional = is_optional_pair(operator, left.is_optional(), right.is_optional())
+  :branch(Frozen.of(Branch { operator, left, right, is_optional }))
+}
+
+// Whether the process can finish without any activity.
+pub fn Process.is_optional(self) -> Bool {
+  match self {
+    :skip => true
+    :activity(_) => false
+    :branch(branch) => branch.is_optional
+  }
+}
+
+table is_optional_pair(operator: Operator, left: Bool, right: Bool) -> Bool {
+  :choice                  | _ | _ => left or right
+  :sequence or :concurrent | _ | _ => left and right
+  :loop                    | _ | _ => left
+}
+
+pub proof fn optional_allows_empty(process: Process) {
+  claim process.is_optional() == process.allows([])
+
+  if process is :branch(branch) {
+    optional_allows_empty(branch.left)
+    optional_allows_empty(branch.right)
+  }
+}
+
+// Returns one of the shortest complete runs. Every process has one, which is why none can deadlock.
+pub fn Process.shortest_run(self) -> List<Int> {
+  claim @allows(result)
+
+  branch = match self {
+    :skip => return []
+    :activity(activity) => return [activity]
+    :branch(branch) => branch
+  }
+
+  left = branch.left.shortest_run()
+  if branch.operator == :loop { return left }
+  right = branch.right.shortest_run()
+  if branch.operator == :choice {
+    return if left.size <= right.size { left } else { right }
+  }
+
+  proof in_turn_interleaves(left, right)
+  prove (left + right)[..left.size] == left and (left + right)[left.size..] == right
+  left + right
+}
+
+proof fn in_turn_interleaves(first: [Int], second: [Int]) {
+  claim interleaves(first + second, first, second)
+}
