@@ -1,0 +1,169 @@
+// Why `after` is right, for each operator in turn.
+
+part of stepping
+
+// The right operand of a sequence or a loop can only begin if the left one can be skipped.
+spec fn is_rest_behind(first: Process, second: Process, activity: Int, rest: Process?) -> Bool {
+  if first.is_optional() { is_rest(second, activity, rest) } else { rest is none }
+}
+
+proof fn sequence_rest(
+  first: Process,
+  second: Process,
+  activity: Int,
+  left: Process?,
+  right: Process?,
+) {
+  require is_rest(first, activity, left), is_rest_behind(first, second, activity, right)
+  claim every trace: List<Int> {
+    if trace.size > 0 and trace[0] == activity {
+      join(:sequence, first, second).allows(trace)
+        == (goes_on(followed_by(left, second), trace[1..]) or goes_on(right, trace[1..]))
+    }
+  } by {
+    optional_allows_empty(first)
+    begins_in_first(first, second, left, trace)
+    prove trace[..0] == [] and trace[0..] == trace
+  }
+}
+
+proof fn sequence_allows(first: Process, second: Process, trace: [Int], at: Int) {
+  require 0 <= at <= trace.size, first.allows(trace[..at]), second.allows(trace[at..])
+  claim join(:sequence, first, second).allows(trace)
+}
+
+proof fn loop_allows(body: Process, way_back: Process, trace: [Int], at: Int, again: Int) {
+  spec whole = join(:loop, body, way_back)
+
+  require 0 <= at <= again <= trace.size
+  require body.allows(trace[..at]), way_back.allows(trace[at..again]), whole.allows(trace[again..])
+
+  claim whole.allows(trace)
+}
+
+// The runs of a sequence whose first activity belongs to its first operand.
+proof fn begins_in_first(first: Process, second: Process, rest: Process?, trace: List<Int>) {
+  require trace.size > 0, is_rest(first, trace[0], rest)
+  claim goes_on(followed_by(rest, second), trace[1..])
+    == any at in 1..=trace.size { first.allows(trace[..at]) and second.allows(trace[at..]) }
+
+  tail = trace[1..]
+  prove every at in 1..=trace.size {
+    if first.allows(trace[..at]) and second.allows(trace[at..]) {
+      goes_on(followed_by(rest, second), tail)
+    }
+  } by {
+    prove trace[..at][1..] == tail[..at - 1] and trace[at..] == tail[at - 1..]
+    if rest is some(more) { sequence_allows(more, second, tail, at - 1) }
+  }
+
+  prove every at in 0..=tail.size {
+    if goes_on(rest, tail[..at]) and second.allows(tail[at..]) {
+      first.allows(trace[..at + 1]) and second.allows(trace[at + 1..])
+    }
+  } by {
+    prove trace[..at + 1][1..] == tail[..at] and trace[at + 1..] == tail[at..]
+  }
+}
+
+proof fn concurrent_rest(
+  first: Process,
+  second: Process,
+  activity: Int,
+  left: Process?,
+  right: Process?,
+) {
+  require is_rest(first, activity, left), is_rest(second, activity, right)
+  claim every trace: List<Int> {
+    if trace.size > 0 and trace[0] == activity {
+      join(:concurrent, first, second).allows(trace)
+        == (goes_on(beside(left, second), trace[1..])
+          or (right is some(rest) and join(:concurrent, first, rest).allows(trace[1..])))
+    }
+  } by {
+    begins_in_either(first, second, left, right, trace)
+  }
+}
+
+proof fn begins_in_either(
+  first: Process,
+  second: Process,
+  left: Process?,
+  right: Process?,
+  trace: List<Int>,
+) {
+  require trace.size > 0, is_rest(first, trace[0], left), is_rest(second, trace[0], right)
+  claim join(:concurrent, first, second).allows(trace)
+    == (goes_on(beside(left, second), trace[1..])
+      or (right is some(rest) and join(:concurrent, first, rest).allows(trace[1..])))
+
+  prove every a: List<Int> {
+    every b: List<Int> {
+      if interleaves(trace[1..], a, b) {
+        interleaves(trace, [trace[0]] + a, b) and interleaves(trace, a, [trace[0]] + b)
+      }
+    }
+  }
+}
+
+proof fn loop_rest(
+  body: Process,
+  way_back: Process,
+  activity: Int,
+  left: Process?,
+  right: Process?,
+) {
+  require is_rest(body, activity, left), is_rest_behind(body, way_back, activity, right)
+
+  spec whole = join(:loop, body, way_back)
+  claim every trace: List<Int> {
+    if trace.size > 0 and trace[0] == activity {
+      whole.allows(trace)
+        == (goes_on(followed_by(left, later_turns(whole, way_back)), trace[1..])
+          or goes_on(followed_by(right, whole), trace[1..]))
+    }
+  } by {
+    optional_allows_empty(body)
+    loop_begins(body, way_back, trace)
+    begins_in_first(body, later_turns(whole, way_back), left, trace)
+    if body.is_optional() { begins_in_first(way_back, whole, right, trace) }
+  }
+}
+
+// A loop's first activity is in its body, or else on the way back from an empty turn.
+proof fn loop_begins(body: Process, way_back: Process, trace: List<Int>) {
+  require trace.size > 0
+
+  spec whole = join(:loop, body, way_back)
+  spec later = later_turns(whole, way_back)
+  spec is_in_body = any at in 1..=trace.size {
+    body.allows(trace[..at]) and later.allows(trace[at..])
+  }
+
+  spec is_on_way_back = body.allows([])
+    and any at in 1..=trace.size { way_back.allows(trace[..at]) and whole.allows(trace[at..]) }
+  claim whole.allows(trace) == (is_in_body or is_on_way_back)
+
+  prove trace[..0] == [] and trace[..trace.size] == trace and later.allows(trace[trace.size..])
+  prove every again in 1..=trace.size {
+    every at in 0..=again {
+      if way_back.allows(trace[at..again]) and whole.allows(trace[again..]) {
+        later.allows(trace[at..])
+      }
+    }
+  } by {
+    sequence_allows(way_back, whole, trace[at..], again - at)
+  }
+
+  prove every at in 1..=trace.size {
+    if body.allows(trace[..at]) and later.allows(trace[at..]) { whole.allows(trace) }
+  } by {
+    prove every size in 0..=trace.size - at {
+      if way_back.allows(trace[at..][..size]) and whole.allows(trace[at..][size..]) {
+        whole.allows(trace)
+      }
+    } by {
+      loop_allows(body, way_back, trace, at, at + size)
+    }
+  }
+}

@@ -1,0 +1,110 @@
+// Replays a process an activity at a time. The state of a replay is itself a process: the one that
+// remains to be done (Brzozowski's derivative). No step guesses, so none has to be taken back.
+
+part proofs/stepping
+
+import ./process { Operator, Process, interleaves, join, optional_allows_empty }
+
+pub spec fn goes_on(rest: Process?, trace: [Int]) -> Bool {
+  rest is some(process) and process.allows(trace)
+}
+
+// Whether `rest` allows exactly what may follow `activity` at the start of `process`.
+pub spec fn is_rest(process: Process, activity: Int, rest: Process?) -> Bool {
+  every trace: List<Int> {
+    if trace.size > 0 and trace[0] == activity {
+      process.allows(trace) == goes_on(rest, trace[1..])
+    }
+  }
+}
+
+// Returns what remains of a process after an activity, or none if it can't begin with that.
+pub fn after(process: Process, activity: Int) -> Process? {
+  claim is_rest(process, activity, result)
+
+  branch = match process {
+    :skip => return none
+    :activity(own) => return if own == activity { :skip } else { none }
+    :branch(branch) => branch
+  }
+
+  left = after(branch.left, activity)
+  is_right_open = branch.operator is :choice | :concurrent or branch.left.is_optional()
+  right = if is_right_open { after(branch.right, activity) } else { none }
+
+  match branch.operator {
+    :choice => either(left, right)
+    :sequence => {
+      proof sequence_rest(branch.left, branch.right, activity, left, right)
+      either(followed_by(left, branch.right), right)
+    }
+    :concurrent => {
+      proof concurrent_rest(branch.left, branch.right, activity, left, right)
+      either(beside(left, branch.right), right.map(rest => join(:concurrent, branch.left, rest)))
+    }
+    :loop => {
+      proof loop_rest(branch.left, branch.right, activity, left, right)
+      in_body = left.map(rest => join(:sequence, rest, later_turns(process, branch.right)))
+      either(in_body, followed_by(right, process))
+    }
+  }
+}
+
+fn followed_by(take rest: Process?, next: Process) -> Process? { join(:sequence, try rest, next) }
+
+fn beside(take rest: Process?, other: Process) -> Process? { join(:concurrent, try rest, other) }
+
+// What may come after a loop's body: nothing, or the way back and then the whole loop again.
+fn later_turns(whole: Process, way_back: Process) -> Process {
+  join(:choice, :skip, join(:sequence, way_back, whole))
+}
+
+fn either(take first: Process?, take second: Process?) -> Process? {
+  claim every trace: List<Int> {
+    goes_on(result, trace) == (goes_on(old first, trace) or goes_on(old second, trace))
+  }
+
+  known = first else return second
+  more = second else return known
+  union(known, more)
+}
+
+spec fn is_union(both: Process, first: Process, second: Process) -> Bool {
+  every trace: List<Int> {
+    both.allows(trace) == (first.allows(trace) or second.allows(trace))
+  }
+}
+
+// An event in a loop may either go on with a turn or begin the next, and both readings are kept.
+// Without merging them, their number could double with each event.
+// allow(deep-input): it only goes as deep as the process, whose depth follows the mined tree's.
+fn union(known: Process, more: Process) -> Process {
+  claim is_union(result, known, more)
+  claim terminates
+  decreases (more.node_count(), 1, 0)
+
+  if more is :branch(branch) and branch.operator == :choice {
+    return union(union(known, branch.left), branch.right)
+  }
+
+  merged(known, more) else join(:choice, known, more)
+}
+
+// Folds `more` into an alternative of `known` that differs from it in one operand at most.
+fn merged(known: Process, more: Process) -> Process? {
+  claim if result is some(both) { is_union(both, known, more) }
+  decreases (more.node_count(), 0, known.node_count())
+
+  if known == more { return known }
+  :branch(a) = known else return none
+  if a.operator == :choice {
+    if merged(a.right, more) is some(right) { return join(:choice, a.left, right) }
+    return join(:choice, try merged(a.left, more), a.right)
+  }
+
+  :branch(b) = more else return none
+  if a.operator != b.operator or a.operator == :loop { return none }
+  if a.right == b.right { return join(a.operator, union(a.left, b.left), a.right) }
+  if a.left == b.left { return join(a.operator, a.left, union(a.right, b.right)) }
+  none
+}

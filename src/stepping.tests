@@ -1,0 +1,41 @@
+fn replayed(process: Process, trace: [Int]) -> Process? {
+  var rest = process
+  for activity in trace { rest = try after(rest, activity) }
+  rest
+}
+
+fn accepts(process: Process, trace: [Int]) -> Bool {
+  replayed(process, trace) is some(rest) and rest.is_optional()
+}
+
+fn size_of(process: Process) -> Int {
+  if process is :branch(branch) { 1 + size_of(branch.left) + size_of(branch.right) } else { 1 }
+}
+
+test "concurrent branches interleave, and each keeps its own order" {
+  process = join(:concurrent, join(:sequence, :activity(1), :activity(2)), :activity(3))
+  expect accepts(process, [1, 3, 2]) and accepts(process, [3, 1, 2])
+  expect not accepts(process, [1, 3])
+  expect replayed(process, [3, 2]) is none
+}
+
+test "a loop ends in its body" {
+  process = join(:loop, :activity(1), :activity(2))
+  expect accepts(process, [1]) and accepts(process, [1, 2, 1])
+  expect not accepts(process, [1, 2]) and not accepts(process, [1, 1])
+}
+
+test "a step isn't committed to the turn of a loop that's under way" {
+  process = join(:loop, join(:concurrent, join(:loop, :activity(1), :skip), :activity(2)), :skip)
+  expect accepts(process, [1, 2, 1])
+  expect accepts(process, [1, 2, 1, 2])
+  expect not accepts(process, [1, 2, 2])
+}
+
+test "a long replay through ambiguous loops stays small" {
+  ones = join(:loop, :activity(1), :skip)
+  twos = join(:loop, :skip, :activity(2))
+  process = join(:loop, join(:concurrent, ones, twos), :skip)
+  rest = replayed(process, List.filled_by(1000, at => 1 + at % 3 / 2)) else panic("it fits")
+  expect size_of(rest) < 100
+}
