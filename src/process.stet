@@ -113,3 +113,17 @@ pub fn Process.shortest_run(self) -> List<Int> {
 proof fn in_turn_interleaves(first: [Int], second: [Int]) {
   claim interleaves(first + second, first, second)
 }
+
+pub proof fn sequence_allows(first: Process, second: Process, trace: [Int], at: Int) {
+  require 0 <= at <= trace.size, first.allows(trace[..at]), second.allows(trace[at..])
+  claim join(:sequence, first, second).allows(trace)
+}
+
+pub proof fn loop_allows(body: Process, way_back: Process, trace: [Int], at: Int, again: Int) {
+  spec whole = join(:loop, body, way_back)
+
+  require 0 <= at <= again <= trace.size
+  require body.allows(trace[..at]), way_back.allows(trace[at..again]), whole.allows(trace[again..])
+
+  claim whole.allows(trace)
+}

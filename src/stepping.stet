@@ -3,7 +3,9 @@
 
 part proofs/stepping
 
-import ./process { Operator, Process, interleaves, join, optional_allows_empty }
+import ./process {
+  Operator, Process, interleaves, join, loop_allows, optional_allows_empty, sequence_allows,
+}
 
 pub spec fn goes_on(rest: Process?, trace: [Int]) -> Bool {
   rest is some(process) and process.allows(trace)

@@ -27,20 +27,6 @@ proof fn sequence_rest(
   }
 }
 
-proof fn sequence_allows(first: Process, second: Process, trace: [Int], at: Int) {
-  require 0 <= at <= trace.size, first.allows(trace[..at]), second.allows(trace[at..])
-  claim join(:sequence, first, second).allows(trace)
-}
-
-proof fn loop_allows(body: Process, way_back: Process, trace: [Int], at: Int, again: Int) {
-  spec whole = join(:loop, body, way_back)
-
-  require 0 <= at <= again <= trace.size
-  require body.allows(trace[..at]), way_back.allows(trace[at..again]), whole.allows(trace[again..])
-
-  claim whole.allows(trace)
-}
-
 // The runs of a sequence whose first activity belongs to its first operand.
 proof fn begins_in_first(first: Process, second: Process, rest: Process?, trace: List<Int>) {
   require trace.size > 0, is_rest(first, trace[0], rest)

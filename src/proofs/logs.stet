@@ -1,0 +1,54 @@
+// Why splitting a log loses no trace.
+
+part of logs
+
+spec fn Halves.includes(self, earlier: Halves) -> Bool {
+  (every trace in earlier.left { @left.has(trace) })
+    and every trace in earlier.right { @right.has(trace) }
+}
+
+proof fn projections_interleave(trace: [Int], on_left: Set<Int>) {
+  claim interleaves(
+    trace,
+    trace.filter(activity => on_left.has(activity)),
+    trace.filter(activity => not on_left.has(activity)),
+  )
+
+  if trace.size > 0 { projections_interleave(trace[1..], on_left) }
+}
+
+// Whether the halves take a loop through the trace as far as a turn that begins at `start`.
+spec fn Halves.cover_up_to(self, trace: [Int], start: Int) -> Bool {
+  0 <= start <= trace.size and every body: Process {
+    every way_back: Process {
+      if replays(body, @left)
+          and replays(way_back, @right)
+          and join(:loop, body, way_back).allows(trace[start..]) {
+        join(:loop, body, way_back).allows(trace)
+      }
+    }
+  }
+}
+
+proof fn next_turn(halves: Halves, trace: [Int], start: Int, end: Int, again: Int) {
+  require 0 <= start <= end <= again <= trace.size, halves.cover_up_to(trace, start)
+  require halves.left.has(trace[start..end]), halves.right.has(trace[end..again])
+  claim halves.cover_up_to(trace, again)
+
+  prove every body: Process {
+    every way_back: Process {
+      if replays(body, halves.left)
+          and replays(way_back, halves.right)
+          and join(:loop, body, way_back).allows(trace[again..]) {
+        join(:loop, body, way_back).allows(trace[start..])
+      }
+    }
+  } by {
+    loop_allows(body, way_back, trace[start..], end - start, again - start)
+  }
+}
+
+proof fn last_turn(halves: Halves, trace: [Int], start: Int) {
+  require halves.cover_up_to(trace, start), halves.left.has(trace[start..])
+  claim halves.cover(:loop, trace)
+}
