@@ -15,6 +15,8 @@ pub type Branch {
 }
   claim @is_optional == is_optional_pair(@operator, @left.is_optional(), @right.is_optional())
 
+Branch is Equal
+
 // Whether `trace` is a complete run of the process. The package's claims rest on this definition.
 pub spec fn Process.allows(self, trace: [Int]) -> Bool {
   decreases (@node_count(), trace.size)

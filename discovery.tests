@@ -1,0 +1,43 @@
+import random
+
+// Few activities, so that generated traces have some in common.
+type Activity = Int where 0 <= it <= 5
+
+fn itself(activity: Activity) -> Int { activity }
+
+fn letter(c: Char) -> Char { c }
+
+// Each word is a trace, and each of its letters is an event.
+fn model_from(words: [Str]) -> Model<Char> { discover(words.map(word => word.char_list()), letter) }
+
+fn takes(model: Model<Char>, word: Str) -> Bool { model.accepts(word.char_list(), letter) }
+
+test "the model replays every trace that it was given" (traces: List<List<Activity>>) {
+  model = discover(traces, itself)
+  for trace in traces { expect model.accepts(trace, itself) }
+}
+
+test "shuffling or repeating the traces gives the same model" (
+  traces: List<List<Activity>>,
+  seed: u64,
+) {
+  var others = traces + traces.first_items(3), rng = random.new(seed)
+  rng.shuffle(edit others)
+  expect discover(others, itself) == discover(traces, itself)
+}
+
+test "an empty trace is only accepted if the log calls for it" {
+  expect takes(model_from(["", "a"]), "")
+  expect not takes(model_from(["a"]), "")
+}
+
+test "a log with no events gives a model that does nothing" {
+  expect model_from([]) == model_from([""])
+  expect takes(model_from([]), "") and not takes(model_from([]), "a")
+}
+
+test "an activity that was never seen is refused" {
+  model = model_from(["ba", "ab"])
+  expect model.activities() == ['a', 'b']
+  expect not takes(model, "abc")
+}

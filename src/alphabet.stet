@@ -1,0 +1,46 @@
+// Numbers a log's activities, so that mining and replay needn't copy or compare labels.
+
+// The number of a label that isn't in the alphabet. No process has such an activity.
+const unknown = -1
+
+pub type Alphabet<Label: Key + Owned> { pub readonly labels: List<Label>, numbers: Map<Label, Int> }
+  claim every number, label in @labels { @numbers.get(label) == number }
+  claim every label, number in @numbers { 0 <= number < @labels.size and @labels[number] == label }
+
+Alphabet is Equal
+
+// Numbers the traces' labels in their own order.
+pub fn Alphabet.of<Label: Ordered + Key + Copy + Owned>(traces: [List<Label>]) -> Alphabet<Label> {
+  var seen = Set<Label>()
+  for trace in traces { seen.extend(trace) }
+
+  var labels = List<Label>(), numbers = Map<Label, Int>()
+  for label in seen.keys().sorted() {
+    numbers[label] = labels.size
+    labels.push(label)
+  }
+
+  Alphabet { labels, numbers }
+}
+
+pub fn Alphabet.number_of(self, label: Label) -> Int {
+  claim every number, own in @labels { (result == number) == (label == own) }
+
+  @numbers.get(label) else unknown
+}
+
+pub spec fn Alphabet.numbered(self, trace: [Label]) -> [Int] {
+  trace.map(label => @number_of(label))
+}
+
+pub fn Alphabet.numbers_of(self, trace: [Label]) -> List<Int> {
+  claim result == @numbered(trace)
+
+  trace.map(label => @number_of(label))
+}
+
+pub fn Alphabet.labels_of<Label: Key + Copy + Owned>(self, numbers: [Int]) -> List<Label> {
+  claim @numbered(result) == numbers
+
+  numbers.map(number => @labels[number])
+}
