@@ -8,7 +8,10 @@ import ./src/logs { Log }
 import ./src/miner
 import ./src/process { Process, optional_allows_empty }
 import ./src/stepping
+import ./src/tree
 import ./src/variants { variants_of }
+
+pub type Tree<Label: Owned> = tree.Tree<Label>
 
 // A process tree that was discovered from traces.
 pub type Model<Label: Key + Owned> { alphabet: Frozen<Alphabet<Label>>, process: Process }
@@ -45,6 +48,11 @@ fn model_of<Label: Ordered + Key + Copy + Owned>(variants: [List<Label>]) -> Mod
 
 // The activities that the model's traces had, in order.
 pub fn Model.activities(self) -> [Label] { @alphabet.labels }
+
+// The model as a tree to inspect or print. Each activity is in it once.
+pub fn Model.tree<Label: Key + Copy + Owned>(self) -> Tree<Label> {
+  tree.tree_of(@process, @alphabet.labels)
+}
 
 // Whether the trace is a complete run of the model.
 pub fn Model.accepts<Label: Key + Owned, Event>(

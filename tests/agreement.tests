@@ -1,0 +1,29 @@
+// Compares the package with the plain reading of the tree that it shows.
+
+import discovery { discover }
+
+import ./plain
+
+type Activity = Int where 1 <= it <= 4
+type Trace = List<Activity> where it.size <= 6
+type Traces = List<Trace> where it.size <= 5
+
+// These labels aren't the numbers that the package gives them, nor in the events' order.
+fn label_of(activity: Activity) -> Int { -10 * activity }
+
+fn itself(label: Int) -> Int { label }
+
+test "a trace is accepted exactly when the tree allows it" (traces: Traces) {
+  model = discover(traces.map(trace => copy trace[..]), label_of)
+  runs = plain.runs_of(model.tree(), 4)
+  for trace in plain.all_traces([-10, -20, -30, -40], 4) {
+    expect model.accepts(trace, itself) == runs.has(trace)
+  }
+}
+
+test "the tree has each activity exactly once" (traces: List<List<Activity>>) {
+  labels = Set.of(traces.flat_map(trace => trace.map(label_of))).keys().sorted()
+  model = discover(traces, label_of)
+  expect plain.leaves_of(model.tree()).sorted() == labels
+  expect model.activities() == labels
+}
