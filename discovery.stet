@@ -6,17 +6,30 @@ pub module
 import ./src/alphabet { Alphabet }
 import ./src/logs { Log }
 import ./src/miner
-import ./src/process { Process, optional_allows_empty }
-import ./src/stepping
+import ./src/process { Process }
+import ./src/run
 import ./src/tree
 import ./src/variants { variants_of }
 
 pub type Tree<Label: Owned> = tree.Tree<Label>
+pub type Run<Label: Key + Owned> = run.Run<Label>
 
 // A process tree that was discovered from traces.
 pub type Model<Label: Key + Owned> { alphabet: Frozen<Alphabet<Label>>, process: Process }
 
 Model is Equal
+
+// How a trace compares with a model.
+pub type Verdict<Label: Owned> =
+  // It's a complete run.
+  | fits
+  // Each event is allowed, but it stops too soon. This holds one of the shortest ways to finish it.
+  | unfinished(List<Label>)
+  | deviates(Deviation<Label>)
+
+// The position of the first event that the model doesn't allow, counting from 0, and the activities
+// that it would have allowed there. There are none if the process was already over.
+pub data Deviation<Label: Owned> { at: Size, expected: List<Label> }
 
 // Whether a list of activities is a complete run of the model.
 pub spec fn Model.allows(self, activities: [Label]) -> Bool {
@@ -54,6 +67,13 @@ pub fn Model.tree<Label: Key + Copy + Owned>(self) -> Tree<Label> {
   tree.tree_of(@process, @alphabet.labels)
 }
 
+// Begins a case, to follow as its events arrive.
+pub fn Model.start(self) -> Run<Label> {
+  claim every activities: List<Label> { result.allows(activities) == @allows(activities) }
+
+  run.start(@alphabet, @process)
+}
+
 // Whether the trace is a complete run of the model.
 pub fn Model.accepts<Label: Key + Owned, Event>(
   self,
@@ -62,14 +82,67 @@ pub fn Model.accepts<Label: Key + Owned, Event>(
 ) -> Bool {
   claim result == @allows(trace.map(label_of))
 
-  var rest = @process
-  for at, event in trace {
-    invariant @allows(trace.map(label_of))
-      == rest.allows(@alphabet.numbered(trace.map(label_of))[at..])
+  (case, taken) = @follow(trace.map(label_of))
+  taken == trace.size and case.can_finish()
+}
 
-    rest = stepping.after(rest, @alphabet.number_of(label_of(event))) else return false
+// Says whether the trace is a complete run of the model, and if it isn't, why not.
+pub fn Model.check<Label: Key + Copy + Owned, Event>(
+  self,
+  trace: [Event],
+  label_of: fn(Event) -> Label,
+) -> Verdict<Label> {
+  spec activities = trace.map(label_of)
+
+  claim (result is :fits) == @allows(activities)
+  claim every whole: List<Label> {
+    if result is :unfinished(rest) and whole == activities + rest { @allows(whole) }
   }
 
-  proof optional_allows_empty(rest)
-  rest.is_optional()
+  claim if result is :deviates(deviation) {
+    deviation.at < trace.size and every whole: List<Label> {
+      if activities[..=deviation.at].is_prefix_of(whole) { not @allows(whole) }
+    }
+  }
+
+  (case, taken) = @follow(trace.map(label_of))
+  if taken < trace.size {
+    return :deviates(Deviation { at: taken, expected: case.next_activities() })
+  }
+
+  if case.can_finish() { :fits } else { :unfinished(case.completion()) }
+}
+
+// Takes as many of the activities as the model allows, and returns the run and that number.
+fn Model.follow(self, activities: [Label]) -> (Run<Label>, Size) {
+  claim result.1 <= activities.size and @leads_to(activities[..result.1], result.0)
+  claim every whole: List<Label> {
+    if result.1 < activities.size and activities[..=result.1].is_prefix_of(whole) {
+      not @allows(whole)
+    }
+  }
+
+  var case = @start()
+  for at, activity in activities {
+    invariant @leads_to(activities[..at], case)
+
+    prove every whole: List<Label> {
+      if activities[..=at].is_prefix_of(whole) {
+        activities[..at].is_prefix_of(whole)
+          and whole[at..][0] == activity
+          and whole[at..][1..] == whole[at + 1..]
+      }
+    }
+
+    if not case.step(activity) { return (case, at) }
+  }
+
+  (case, activities.size)
+}
+
+// Whether a run allows exactly what the model does after the activities that are `done`.
+internal spec fn Model.leads_to(self, done: [Label], case: Run<Label>) -> Bool {
+  every whole: List<Label> {
+    if done.is_prefix_of(whole) { @allows(whole) == case.allows(whole[done.size..]) }
+  }
 }

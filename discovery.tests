@@ -41,3 +41,19 @@ test "an activity that was never seen is refused" {
   expect model.activities() == ['a', 'b']
   expect not takes(model, "abc")
 }
+
+test "a check says why a trace doesn't fit" {
+  model = model_from(["b", "a"])
+  expect model.check(['a'], letter) == :fits
+  expect model.check([], letter) == :unfinished(['a'])
+  expect model.check(['c'], letter) == :deviates(Deviation { at: 0, expected: ['a', 'b'] })
+  expect model.check(['a', 'b'], letter) == :deviates(Deviation { at: 1, expected: [] })
+}
+
+test "a refused step leaves a run as it was, and a copy goes on by itself" {
+  var run = model_from(["a"]).start()
+  earlier = run
+  expect not run.step('b')
+  expect run.step('a') and run.can_finish()
+  expect not earlier.can_finish() and earlier.next_activities() == ['a']
+}

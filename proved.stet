@@ -3,12 +3,14 @@
 // Generic code is proved for the types that it's given, so these use a record for an event and text
 // for its label.
 
-import ./discovery { discover }
+import ./discovery { Model, Run, discover }
 import ./src/variants { variants_of }
 
 pub data Event { activity: Text, time: Int }
 
 fn activity_of(event: Event) -> Text { event.activity }
+
+fn itself(activity: Text) -> Text { activity }
 
 // The model replays every supplied trace, including empty ones.
 pub fn replays_every_trace(traces: [List<Event>]) -> Bool {
@@ -16,6 +18,35 @@ pub fn replays_every_trace(traces: [List<Event>]) -> Bool {
 
   model = discover(traces, activity_of)
   traces.all(trace => model.accepts(trace, activity_of))
+}
+
+// It can never deadlock: any partial run that it allows can be carried on to a proper finish.
+pub fn never_deadlocks(model: Model<Text>, steps: [Text]) -> Bool {
+  claim result
+
+  var run = model.start(), done = List<Text>()
+  for activity in steps {
+    invariant model.leads_to(done, run)
+
+    if run.step(activity) { done.push(activity) }
+  }
+
+  model.accepts(done + run.completion(), itself)
+}
+
+// A run offers exactly the activities that it would take.
+pub fn offers_what_it_takes(run: Run<Text>, activity: Text) -> Bool {
+  claim result
+
+  var ahead = copy run
+  run.next_activities().has(activity) == ahead.step(activity)
+}
+
+// The verdicts of `check` are proved for these types, since this calls it.
+pub fn checks_agree(model: Model<Text>, trace: [Event]) -> Bool {
+  claim result
+
+  (model.check(trace, activity_of) is :fits) == model.accepts(trace, activity_of)
 }
 
 // Shuffling or repeating the traces gives the same model.

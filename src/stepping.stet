@@ -4,7 +4,7 @@
 part proofs/stepping
 
 import ./process {
-  Operator, Process, interleaves, join, loop_allows, optional_allows_empty, sequence_allows,
+  Branch, Operator, Process, interleaves, join, loop_allows, optional_allows_empty, sequence_allows,
 }
 
 pub spec fn goes_on(rest: Process?, trace: [Int]) -> Bool {
@@ -23,6 +23,7 @@ pub spec fn is_rest(process: Process, activity: Int, rest: Process?) -> Bool {
 // Returns what remains of a process after an activity, or none if it can't begin with that.
 pub fn after(process: Process, activity: Int) -> Process? {
   claim is_rest(process, activity, result)
+  claim (result is not none) == can_begin(process, activity)
 
   branch = match process {
     :skip => return none
@@ -31,8 +32,7 @@ pub fn after(process: Process, activity: Int) -> Process? {
   }
 
   left = after(branch.left, activity)
-  is_right_open = branch.operator is :choice | :concurrent or branch.left.is_optional()
-  right = if is_right_open { after(branch.right, activity) } else { none }
+  right = if is_right_open(branch) { after(branch.right, activity) } else { none }
 
   match branch.operator {
     :choice => either(left, right)
@@ -52,6 +52,36 @@ pub fn after(process: Process, activity: Int) -> Process? {
   }
 }
 
+// Whether a branch's first activity can come from its right operand.
+fn is_right_open(branch: Branch) -> Bool {
+  branch.operator is :choice | :concurrent or branch.left.is_optional()
+}
+
+pub spec fn can_begin(process: Process, activity: Int) -> Bool {
+  match process {
+    :skip => false
+    :activity(own) => own == activity
+    :branch(branch) => can_begin(branch.left, activity)
+      or (is_right_open(branch) and can_begin(branch.right, activity))
+  }
+}
+
+// Adds the activities that `after` would take.
+pub fn add_first_activities(process: Process, edit found: List<Int>) {
+  claim every activity: Int {
+    found.has(activity) == ((old found).has(activity) or can_begin(process, activity))
+  }
+
+  match process {
+    :skip => {}
+    :activity(own) => found.push(own)
+    :branch(branch) => {
+      add_first_activities(branch.left, edit found)
+      if is_right_open(branch) { add_first_activities(branch.right, edit found) }
+    }
+  }
+}
+
 fn followed_by(take rest: Process?, next: Process) -> Process? { join(:sequence, try rest, next) }
 
 fn beside(take rest: Process?, other: Process) -> Process? { join(:concurrent, try rest, other) }
@@ -62,6 +92,7 @@ fn later_turns(whole: Process, way_back: Process) -> Process {
 }
 
 fn either(take first: Process?, take second: Process?) -> Process? {
+  claim (result is none) == (old first is none and old second is none)
   claim every trace: List<Int> {
     goes_on(result, trace) == (goes_on(old first, trace) or goes_on(old second, trace))
   }

@@ -27,3 +27,22 @@ test "the tree has each activity exactly once" (traces: List<List<Activity>>) {
   expect plain.leaves_of(model.tree()).sorted() == labels
   expect model.activities() == labels
 }
+
+test "a run can always be finished, in as few steps as the tree allows" (
+  traces: Traces,
+  steps: Trace,
+) {
+  model = discover(traces.map(trace => copy trace[..]), label_of)
+  var run = model.start(), done = List<Int>()
+  for label in steps.first_items(3).map(label_of) {
+    is_offered = run.next_activities().has(label)
+    expect run.step(label) == is_offered
+    if is_offered { done.push(label) }
+  }
+
+  whole = done + run.completion()
+  endings =
+    plain.runs_of(model.tree(), whole.size).filter(each => each.first_items(done.size) == done)
+  expect endings.has(whole)
+  expect endings.all(each => each.size == whole.size)
+}
