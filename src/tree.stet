@@ -19,35 +19,44 @@ pub type Tree<Label: Owned> =
 
 // Spells out a process, whose activities are positions in `labels`. An operator that's nested in
 // the same one is merged with it, except for a loop.
+// allow(deep-input): the miner has already recursed as deep as the process goes.
 pub fn tree_of<Label: Copy + Owned>(process: Process, labels: [Label]) -> Tree<Label> {
-  match process {
-    :skip => :skip
-    :activity(number) => :activity(labels[number])
-    :branch(branch) => match branch.operator {
-      :sequence => :sequence(operands(process, :sequence, labels))
-      :choice => :choice(operands(process, :choice, labels))
-      :concurrent => :concurrent(operands(process, :concurrent, labels))
-      :loop => :loop(tree_of(branch.left, labels), tree_of(branch.right, labels))
-    }
+  claim terminates
+  decreases process.node_count()
+
+  branch = match process {
+    :skip => return :skip
+    :activity(number) => return :activity(labels[number])
+    :branch(branch) => branch
+  }
+
+  (left, right) = (branch.left, branch.right)
+  match branch.operator {
+    :sequence => :sequence(children_of(:sequence, left, right, labels))
+    :choice => :choice(children_of(:choice, left, right, labels))
+    :concurrent => :concurrent(children_of(:concurrent, left, right, labels))
+    :loop => :loop(tree_of(left, labels), tree_of(right, labels))
   }
 }
 
-fn operands<Label: Copy + Owned>(
-  process: Process,
+fn children_of<Label: Copy + Owned>(
   operator: Operator,
+  left: Process,
+  right: Process,
   labels: [Label],
 ) -> List<Tree<Label>> {
-  var found = List<Tree<Label>>(), pending: List<Process> = [process]
-  while pending.pop() is some(next) {
-    if next is :branch(branch) and branch.operator == operator {
-      pending.push(branch.right)
-      pending.push(branch.left)
+  decreases left.node_count() + right.node_count()
+
+  var children = List<Tree<Label>>()
+  for operand in [left, right] {
+    if operand is :branch(branch) and branch.operator == operator {
+      children.append(children_of(operator, branch.left, branch.right, labels))
     } else {
-      found.push(tree_of(next, labels))
+      children.push(tree_of(operand, labels))
     }
   }
 
-  found
+  children
 }
 
 // Prints on one line, as in `sequence(admit, choice("blood test", skip))`.
