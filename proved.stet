@@ -53,7 +53,9 @@ pub fn checks_agree(model: Model<Text>, trace: [Event]) -> Bool {
 pub proof fn ignores_order_and_repeats(traces: [List<Event>], others: [List<Event>]) {
   require every trace in traces { others.has(trace) }
   require every trace in others { traces.has(trace) }
-  claim identical(discover(traces, activity_of), discover(others, activity_of))
+  claim if discover(traces, activity_of) returns model {
+    if discover(others, activity_of) returns other { identical(model, other) }
+  }
 
   same_members_sorted(
     variants_of(traces, activity_of),

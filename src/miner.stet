@@ -1,7 +1,9 @@
 // The inductive miner. It splits a log, mines each part in the same way, and joins the results.
 
+import ./cuts
+import ./follows { Follows }
 import ./logs { Log, replays }
-import ./process { Process, join, optional_allows_empty }
+import ./process { Operator, Process, join, optional_allows_empty }
 
 // allow(may-not-terminate): each split leaves fewer activities, or else shorter traces, in every part.
 pub fn mine(log: Log) -> Process {
@@ -9,13 +11,27 @@ pub fn mine(log: Log) -> Process {
 
   if log.all(trace => trace.is_empty()) { return :skip }
   if log.has([]) { return optional(mine(without_empty_trace(log))) }
-  if log.all(trace => trace.size == 1) { return any_of(log.map(trace => trace[0])) }
+  if log.size == 1 and log.keys() is [[only]] { return :activity(only) }
+
+  follows = Follows.of(log)
+  if cuts.find(follows) is some(cut) { return mine_parts(log, cut.operator, cut.parts) }
 
   // The permissive loop: any activity, any number of times.
-  var activities = Set<Int>()
-  for trace in log { activities.extend(trace) }
+  activities = Set.of(follows.activities)
   turns = logs.split_turns(log, activities, activities)
   join(:loop, mine(turns.left), mine(turns.right))
+}
+
+// Halving the parts keeps the process shallow, and reads each event once for each halving.
+fn mine_parts(log: Log, operator: Operator, parts: [List<Int>]) -> Process {
+  claim replays(result, log)
+
+  if parts.size <= 1 { return mine(log) }
+  middle = parts.size / 2
+  halves = logs.split(log, operator, Set.of(parts[..middle].flat_map(part => part)))
+  left = mine_parts(halves.left, operator, parts[..middle])
+  right = mine_parts(halves.right, operator, parts[middle..])
+  join(operator, left, right)
 }
 
 fn without_empty_trace(log: Log) -> Log {
@@ -27,15 +43,4 @@ fn without_empty_trace(log: Log) -> Log {
 fn optional(take process: Process) -> Process {
   proof optional_allows_empty(process)
   if process.is_optional() { process } else { join(:choice, process, :skip) }
-}
-
-// allow(deep-input): each call halves the list.
-fn any_of(activities: [Int]) -> Process {
-  require activities.size > 0
-  claim every activity in activities { result.allows([activity]) }
-  claim terminates
-
-  if activities is [only] { return :activity(only) }
-  middle = activities.size / 2
-  join(:choice, any_of(activities[..middle]), any_of(activities[middle..]))
 }

@@ -1,0 +1,34 @@
+// The trees that small logs give. Each word is a trace, and each of its letters is an event.
+
+import discovery { discover }
+
+fn shape(words: Str) -> Text {
+  traces = words.split(' ').map(word => word.char_list())
+  "{discover(traces, letter => letter).tree()}"
+}
+
+test "the smallest logs" {
+  expect shape("") == "skip"
+  expect shape("a") == "a"
+  expect shape("a ") == "choice(a, skip)"
+  expect shape("a aaa") == "loop(a, skip)"
+}
+
+test "sequences and choices" {
+  expect shape("cab") == "sequence(c, a, b)"
+  expect shape("c ab d") == "choice(sequence(a, b), c, d)"
+  expect shape("abd acd") == "sequence(a, choice(b, c), d)"
+  expect shape("abce ade") == "sequence(a, choice(sequence(b, c), d), e)"
+}
+
+test "stages that are skipped together stay together" {
+  expect shape("a abc") == "sequence(a, choice(sequence(b, c), skip))"
+  expect shape("c abc") == "sequence(choice(sequence(a, b), skip), c)"
+  expect shape("a ab abc") == "sequence(a, choice(sequence(b, choice(c, skip)), skip))"
+  expect shape("a ab ac abc") == "sequence(a, choice(b, skip), choice(c, skip))"
+  expect shape("a c abc") == "sequence(choice(sequence(a, choice(b, skip)), skip), choice(c, skip))"
+}
+
+test "what can already be skipped isn't made optional again" {
+  expect shape("a b ab ") == "sequence(choice(a, skip), choice(b, skip))"
+}
