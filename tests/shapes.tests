@@ -32,3 +32,22 @@ test "stages that are skipped together stay together" {
 test "what can already be skipped isn't made optional again" {
   expect shape("a b ab ") == "sequence(choice(a, skip), choice(b, skip))"
 }
+
+test "concurrent branches" {
+  expect shape("ab ba") == "concurrent(a, b)"
+  expect shape("abc acb cab") == "concurrent(sequence(a, b), c)"
+  expect shape("abcd acbd aed") == "sequence(a, choice(concurrent(b, c), e), d)"
+  expect shape("a ab ba") == "concurrent(a, choice(b, skip))"
+}
+
+test "loops" {
+  expect shape("a aba") == "loop(a, b)"
+  expect shape("ab abcdab abeab") == "loop(sequence(a, b), choice(sequence(c, d), e))"
+  expect shape("abc abcdabc") == "loop(sequence(a, b, c), d)"
+  expect shape("a b aca acb bca bcb") == "loop(choice(a, b), c)"
+}
+
+test "the textbook log of a request for compensation" {
+  expect shape("abdeh adceg acdefbdeg adbeh acdefdcefcdeh acdeg")
+    == "sequence(a, loop(sequence(concurrent(choice(b, c), d), e), f), choice(g, h))"
+}
