@@ -1,6 +1,7 @@
 // The inductive miner. It splits a log, mines each part in the same way, and joins the results.
 
 import ./cuts
+import ./fallbacks
 import ./follows { Follows }
 import ./logs { Log, replays }
 import ./process { Operator, Process, join, optional_allows_empty }
@@ -16,10 +17,13 @@ pub fn mine(log: Log) -> Process {
   follows = Follows.of(log)
   if cuts.find(follows) is some(cut) { return mine_parts(log, cut.operator, cut.parts) }
 
-  // The permissive loop: any activity, any number of times.
-  activities = Set.of(follows.activities)
-  turns = logs.split_turns(log, activities, activities)
-  join(:loop, mine(turns.left), mine(turns.right))
+  match fallbacks.choose(log, follows) {
+    :cut(cut) => mine_parts(log, cut.operator, cut.parts)
+    :repeat(turns) => {
+      halves = logs.split_turns(log, turns.lasts, turns.firsts)
+      join(:loop, mine(halves.left), mine(halves.right))
+    }
+  }
 }
 
 // Halving the parts keeps the process shallow, and reads each event once for each halving.

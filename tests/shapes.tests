@@ -51,3 +51,26 @@ test "the textbook log of a request for compensation" {
   expect shape("abdeh adceg acdefbdeg adbeh acdefdcefcdeh acdeg")
     == "sequence(a, loop(sequence(concurrent(choice(b, c), d), e), f), choice(g, h))"
 }
+
+test "a loop with a silent way back" {
+  expect shape("abc abcabc") == "loop(sequence(a, b, c), skip)"
+  expect shape("acbc bcac") == "loop(sequence(choice(a, b), c), skip)"
+}
+
+test "an activity with no fixed place runs beside the rest" {
+  expect shape("xabcd abxcd abcdx") == "concurrent(sequence(a, b, c, d), x)"
+  expect shape("xabxcd abcd abcdx")
+    == "concurrent(sequence(a, b, c, d), choice(loop(x, skip), skip))"
+}
+
+// Its graph is a ring, which stays in one piece without any one activity.
+const tangle = "ae be bf cf cg dg dh ah"
+
+test "a log that no split fits gets the permissive loop" {
+  expect shape(tangle) == "loop(choice(a, b, c, d, e, f, g, h), skip)"
+}
+
+test "an activity that every trace has once is kept out of the permissive loop" {
+  expect shape("xae bex xbf cfx xcg dgx xdh ahx")
+    == "concurrent(loop(choice(a, b, c, d, e, f, g, h), skip), x)"
+}

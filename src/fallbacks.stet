@@ -1,0 +1,83 @@
+// What to do with a log that has no cut. The fallbacks go from the most exact to the loosest, and
+// each one sets an activity apart or shortens a trace, so that mining comes to an end.
+
+import ./cuts { Cut }
+import ./follows { Follows }
+import ./logs { Log }
+
+// Trying an activity means reading the whole log again, so only the likeliest few are tried. The
+// model replays the log either way.
+const max_activities_tried = 8
+
+pub type Fallback = cut(Cut) | repeat(Turns)
+
+// A loop with a silent way back, whose turns end where one of `lasts` comes just before one of
+// `firsts`.
+pub data Turns { lasts: Set<Int>, firsts: Set<Int> }
+
+// The log mustn't have an empty trace, and it has to have one with two events or more.
+pub fn choose(log: Log, follows: Follows) -> Fallback {
+  (starts, ends, all) = (follows.starts(), follows.ends(), follows.nodes())
+  restarts = follows.edges.count(((from, to)) => follows.is_end[from] and follows.is_start[to])
+
+  // Every end leads back to every start, which is as sure a mark of a loop as any cut's.
+  if restarts == ends.size * starts.size { return repeat(follows, ends, starts) }
+
+  if stray_activity(log, follows) is some(stray) {
+    others = follows.activities.filter(activity => activity != stray)
+    return :cut(Cut { operator: :concurrent, parts: [others, [stray]] })
+  }
+
+  if restarts > 0 { return repeat(follows, ends, starts) }
+  if follows.edges.any(((_, to)) => follows.is_start[to]) { return repeat(follows, all, starts) }
+
+  // The permissive loop: any activity, any number of times.
+  repeat(follows, all, all)
+}
+
+fn repeat(follows: Follows, lasts: [Int], firsts: [Int]) -> Fallback {
+  :repeat(Turns {
+    lasts: Set.of(follows.activities_at(lasts)),
+    firsts: Set.of(follows.activities_at(firsts)),
+  })
+}
+
+// Finds an activity to run beside all the others. In a small log, one that can happen at any time
+// hasn't been seen next to each of them, so it hides their structure and leaves no cut of its own.
+fn stray_activity(log: Log, follows: Follows) -> Int? {
+  candidates = most_connected_first(follows)
+  for activity in candidates.first_items(max_activities_tried) {
+    if cuts.find(Follows.of(without(log, activity))) is not none { return activity }
+  }
+
+  once = once_in_every_trace(log)
+  candidates.first_where(activity => once.has(activity))
+}
+
+// An activity that has no fixed place has more neighbors than those that do.
+fn most_connected_first(follows: Follows) -> List<Int> {
+  var degree = follows.nodes().map(node => Int(follows.is_start[node]) + Int(follows.is_end[node]))
+  for (from, to) in follows.edges {
+    degree[from] += 1
+    degree[to] += 1
+  }
+
+  follows.activities_at(follows.nodes().sorted_by(node => -degree[node]))
+}
+
+fn without(log: Log, activity: Int) -> Log {
+  Set.of(log.map(trace => trace.filter(other => other != activity)))
+}
+
+fn once_in_every_trace(log: Log) -> Set<Int> {
+  var traces_with_one = Map<Int, Int>()
+  for trace in log {
+    var counts = Map<Int, Int>()
+    for activity in trace { counts.increment(activity) }
+    for activity, count in counts {
+      if count == 1 { traces_with_one.increment(activity) }
+    }
+  }
+
+  Set.of(traces_with_one.filter((_, traces) => traces == log.size).keys())
+}
