@@ -1,10 +1,12 @@
 // The inductive miner. It splits a log, mines each part in the same way, and joins the results.
 
+part proofs/miner
+
 import ./cuts
 import ./fallbacks
 import ./follows { Follows }
 import ./logs { Log, replays }
-import ./process { Operator, Process, join, optional_allows_empty }
+import ./process { Operator, Process, join, loop_allows, optional_allows_empty }
 
 // allow(may-not-terminate): each split leaves fewer activities, or else shorter traces, in every part.
 pub fn mine(log: Log) -> Process {
@@ -21,7 +23,7 @@ pub fn mine(log: Log) -> Process {
     :cut(cut) => mine_parts(log, cut.operator, cut.parts)
     :repeat(turns) => {
       halves = logs.split_turns(log, turns.lasts, turns.firsts)
-      join(:loop, mine(halves.left), mine(halves.right))
+      looped(mine(halves.left), mine(halves.right))
     }
   }
 }
@@ -47,4 +49,26 @@ fn without_empty_trace(log: Log) -> Log {
 fn optional(take process: Process) -> Process {
   proof optional_allows_empty(process)
   if process.is_optional() { process } else { join(:choice, process, :skip) }
+}
+
+// A body that can already start over at once gains nothing from a silent loop around it.
+fn looped(body: Process, way_back: Process) -> Process {
+  claim every trace: List<Int> {
+    if join(:loop, body, way_back).allows(trace) { result.allows(trace) }
+  }
+
+  if way_back == :skip
+      and body is :branch(inner)
+      and inner.operator == :loop
+      and inner.right == :skip {
+    prove every trace: List<Int> {
+      if join(:loop, body, :skip).allows(trace) { body.allows(trace) }
+    } by {
+      outer_loop_adds_nothing(inner.left, trace)
+    }
+
+    return body
+  }
+
+  join(:loop, body, way_back)
 }

@@ -74,3 +74,7 @@ test "an activity that every trace has once is kept out of the permissive loop" 
   expect shape("xae bex xbf cfx xcg dgx xdh ahx")
     == "concurrent(loop(choice(a, b, c, d, e, f, g, h), skip), x)"
 }
+
+test "a silent loop isn't put straight around another" {
+  expect shape(tangle + " aebf") == "loop(choice(a, b, c, d, e, f, g, h), skip)"
+}
