@@ -46,3 +46,17 @@ test "a run can always be finished, in as few steps as the tree allows" (
   expect endings.has(whole)
   expect endings.all(each => each.size == whole.size)
 }
+
+test "a deviation is at the first event that no run has there" (traces: Traces, events: Trace) {
+  model = discover(traces.map(trace => copy trace[..]), label_of)
+  trace = events.first_items(3).map(label_of)
+  :deviates(deviation) = model.check(trace, itself) else return
+
+  // This leaves room for one more step, and then for each of the four activities once.
+  done = trace[..deviation.at]
+  runs = plain.runs_of(model.tree(), done.size + 5).keys()
+  onward = runs.filter(run => run.first_items(done.size) == done)
+  expect not onward.is_empty()
+  expect deviation.expected == Set.of(onward.filter_map(run => run.get(done.size))).keys().sorted()
+  expect not deviation.expected.has(trace[deviation.at])
+}
