@@ -9,14 +9,15 @@ import ./logs { Log }
 // model replays the log either way.
 const max_activities_tried = 8
 
-pub type Fallback = cut(Cut) | repeat(Turns)
+// How to split a log.
+pub type Plan = cut(Cut) | repeat(Turns)
 
 // A loop with a silent way back, whose turns end where one of `lasts` comes just before one of
 // `firsts`.
 pub data Turns { lasts: Set<Int>, firsts: Set<Int> }
 
 // The log mustn't have an empty trace, and it has to have one with two events or more.
-pub fn choose(log: Log, follows: Follows) -> Fallback {
+pub fn choose(log: Log, follows: Follows) -> Plan {
   (starts, ends, all) = (follows.starts(), follows.ends(), follows.nodes())
   restarts = follows.edges.count(((from, to)) => follows.is_end[from] and follows.is_start[to])
 
@@ -35,7 +36,7 @@ pub fn choose(log: Log, follows: Follows) -> Fallback {
   repeat(follows, all, all)
 }
 
-fn repeat(follows: Follows, lasts: [Int], firsts: [Int]) -> Fallback {
+fn repeat(follows: Follows, lasts: [Int], firsts: [Int]) -> Plan {
   :repeat(Turns {
     lasts: Set.of(follows.activities_at(lasts)),
     firsts: Set.of(follows.activities_at(firsts)),

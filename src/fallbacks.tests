@@ -2,12 +2,12 @@
 // ends at 5 to 8.
 const ring: List<List<Int>> = [[1, 5], [2, 5], [2, 6], [3, 6], [3, 7], [4, 7], [4, 8], [1, 8]]
 
-fn fallback_with(trace: List<Int>) -> Fallback {
+fn fallback_with(trace: List<Int>) -> Plan {
   log = Set.of(ring + [trace])
   choose(log, Follows.of(log))
 }
 
-fn turns(lasts: [Int], firsts: [Int]) -> Fallback {
+fn turns(lasts: [Int], firsts: [Int]) -> Plan {
   :repeat(Turns { lasts: Set.of(lasts), firsts: Set.of(firsts) })
 }
 

@@ -26,8 +26,8 @@ pub spec fn Halves.cover(self, operator: Operator, trace: [Int]) -> Bool {
 }
 
 // Splits a log between an operator's left operand, which has the given activities, and its right.
-pub fn split(log: Log, operator: Operator, on_left: Set<Int>) -> Halves {
-  claim every trace in log { result.cover(operator, trace) }
+pub fn split(take log: Log, operator: Operator, on_left: Set<Int>) -> Halves {
+  claim every trace in old log { result.cover(operator, trace) }
 
   var halves = Halves {}
   for trace in log {
@@ -92,8 +92,8 @@ fn Halves.add_loop(edit self, trace: [Int], on_left: Set<Int>) {
 
 // Splits a log for a loop whose way back is silent. A new turn begins wherever one of `lasts` is
 // directly followed by one of `firsts`.
-pub fn split_turns(log: Log, lasts: Set<Int>, firsts: Set<Int>) -> Halves {
-  claim every trace in log { result.cover(:loop, trace) }
+pub fn split_turns(take log: Log, lasts: Set<Int>, firsts: Set<Int>) -> Halves {
+  claim every trace in old log { result.cover(:loop, trace) }
 
   var halves = Halves {}
   for trace in log { halves.add_turns(trace, lasts, firsts) }

@@ -3,47 +3,43 @@
 part proofs/miner
 
 import ./cuts
-import ./fallbacks
+import ./fallbacks { Plan }
 import ./follows { Follows }
-import ./logs { Log, replays }
+import ./logs { Halves, Log, replays }
 import ./process { Operator, Process, join, loop_allows, optional_allows_empty }
 
+// Each log is used up before its parts are mined. A deep tree would otherwise hold a copy of it for
+// every level.
 // allow(may-not-terminate): each split leaves fewer activities, or else shorter traces, in every part.
-pub fn mine(log: Log) -> Process {
-  claim replays(result, log)
+pub fn mine(take log: Log) -> Process {
+  claim replays(result, old log)
 
   if log.all(trace => trace.is_empty()) { return :skip }
-  if log.has([]) { return optional(mine(without_empty_trace(log))) }
+  if log.swap_remove([]) { return optional(mine(log)) }
   if log.size == 1 and log.keys() is [[only]] { return :activity(only) }
 
-  follows = Follows.of(log)
-  if cuts.find(follows) is some(cut) { return mine_parts(log, cut.operator, cut.parts) }
-
-  match fallbacks.choose(log, follows) {
+  match plan_for(log) {
     :cut(cut) => mine_parts(log, cut.operator, cut.parts)
     :repeat(turns) => {
-      halves = logs.split_turns(log, turns.lasts, turns.firsts)
-      looped(mine(halves.left), mine(halves.right))
+      Halves { left, right } = take logs.split_turns(log, turns.lasts, turns.firsts)
+      looped(mine(left), mine(right))
     }
   }
 }
 
-// Halving the parts keeps the process shallow, and reads each event once for each halving.
-fn mine_parts(log: Log, operator: Operator, parts: [List<Int>]) -> Process {
-  claim replays(result, log)
-
-  if parts.size <= 1 { return mine(log) }
-  middle = parts.size / 2
-  halves = logs.split(log, operator, Set.of(parts[..middle].flat_map(part => part)))
-  left = mine_parts(halves.left, operator, parts[..middle])
-  right = mine_parts(halves.right, operator, parts[middle..])
-  join(operator, left, right)
+fn plan_for(log: Log) -> Plan {
+  follows = Follows.of(log)
+  if cuts.find(follows) is some(cut) { :cut(cut) } else { fallbacks.choose(log, follows) }
 }
 
-fn without_empty_trace(log: Log) -> Log {
-  var rest = copy log
-  _ = rest.swap_remove([])
-  rest
+// Halving the parts keeps the process shallow, and reads each event once for each halving.
+fn mine_parts(take log: Log, operator: Operator, parts: [List<Int>]) -> Process {
+  claim replays(result, old log)
+
+  if parts.size <= 1 { return mine(log) }
+  (first, second) = (parts[..parts.size / 2], parts[parts.size / 2..])
+  Halves { left, right } = take logs.split(log, operator, Set.of(first.flat_map(part => part)))
+  join(operator, mine_parts(left, operator, first), mine_parts(right, operator, second))
 }
 
 fn optional(take process: Process) -> Process {
