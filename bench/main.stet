@@ -1,0 +1,100 @@
+// Times mining and replay on large logs, some of them built to be awkward.
+
+import discovery { discover }
+import random { Rng }
+
+type Log = List<List<Int>>
+
+fn itself(activity: Int) -> Int { activity }
+
+// Plays a nested process whose shape depends only on the range of activities.
+// allow(may-not-terminate): each call has a smaller range, and a loop soon draws its way out.
+fn play(low: Int, high: Int, edit rng: Rng, edit trace: List<Int>) {
+  if high - low == 1 { return trace.push(low) }
+  var shape = random.new(u64(low * 1000 + high))
+  middle = low + 1 + shape.below(high - low - 1)
+  match shape.below(8) {
+    0..=3 => {
+      play(low, middle, edit rng, edit trace)
+      play(middle, high, edit rng, edit trace)
+    }
+    4 | 5 => if rng.below(2) == 0 {
+      play(low, middle, edit rng, edit trace)
+    } else {
+      play(middle, high, edit rng, edit trace)
+    }
+    6 => {
+      var left = List<Int>(), right = List<Int>()
+      play(low, middle, edit rng, edit left)
+      play(middle, high, edit rng, edit right)
+      left.reverse()
+      right.reverse()
+      while left.size + right.size > 0 {
+        edit side = if rng.below(left.size + right.size) < left.size { left } else { right }
+        trace.push(side.remove(side.size - 1))
+      }
+    }
+    else => {
+      play(low, middle, edit rng, edit trace)
+      while rng.below(3) == 0 {
+        play(middle, high, edit rng, edit trace)
+        play(low, middle, edit rng, edit trace)
+      }
+    }
+  }
+}
+
+// `noise` in a thousand traces have one event replaced by any activity.
+fn played(traces: Int, activities: Int, noise: Int) -> Log {
+  var rng = random.new(1)
+  List.filled_by(traces, _ => {
+    var trace = List<Int>()
+    play(0, activities, edit rng, edit trace)
+    if rng.below(1000) < noise { trace[rng.below(trace.size)] = rng.below(activities) }
+    trace
+  })
+}
+
+fn pure_noise(traces: Int, events: Int, activities: Int) -> Log {
+  var rng = random.new(2)
+  List.filled_by(traces, _ => List.filled_by(events, _ => rng.below(activities)))
+}
+
+fn shuffles(traces: Int, activities: Int) -> Log {
+  var rng = random.new(3)
+  List.filled_by(traces, _ => {
+    var trace = List.filled_by(activities, itself)
+    rng.shuffle(edit trace)
+    trace
+  })
+}
+
+fn time(name: Str, log: Log) {
+  start = Clock.monotonic()
+  model = discover(log, itself)
+  mined = Clock.monotonic()
+  if not log.all(trace => model.accepts(trace, itself)) { panic("a trace wasn't replayed") }
+  replayed = Clock.monotonic()
+  events = log.sum(trace => trace.size).with_commas()
+  Console.print(
+    "{name}: {events} events, mined in {(mined - start).ms()} ms, replayed in {(replayed - mined).ms()} ms"
+  )
+  _ = Stdout.flush()
+}
+
+fn main() {
+  time("30 activities", played(100_000, 30, 0))
+  time("30 activities with noise", played(100_000, 30, 10))
+  time("100 activities", played(30_000, 100, 0))
+  time("100 activities with noise", played(30_000, 100, 3))
+  time("600 activities", played(10_000, 600, 0))
+  time("600 activities with noise", played(10_000, 600, 10))
+  time("one long trace", [played(30_000, 30, 0).flat_map(trace => trace)])
+  time("pure noise", pure_noise(1000, 100, 50))
+  time("sparse noise", pure_noise(100, 30, 100))
+  time("sparser noise", pure_noise(1000, 30, 1000))
+  time("a choice of 10,000", List.filled_by(10_000, activity => [activity]))
+  time("a sequence of 100,000", [List.filled_by(100_000, itself)])
+  time("every prefix of 500", List.filled_by(500, size => List.filled_by(size, itself)))
+  time("shuffles of 1,000", shuffles(3, 1000))
+}
