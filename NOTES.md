@@ -12,3 +12,14 @@
 3. Shuffling or repeating my traces gives me the same tree.
 4. A new trace is accepted exactly when the tree that I'm shown allows it.
 5. I get a tree for any log, and each of my activities is in it exactly once.
+
+## Other rules
+- An activity that the log never had is a deviation, like any other event that's out of place.
+- A refused step leaves a run as it was, so the caller can ignore that event and carry on.
+- Stages of a sequence that are only ever skipped together are optional together.
+- A sequence, a choice or a concurrent node never has a child of its own kind, and what can already
+  be skipped isn't made optional again.
+- When looking for an activity whose removal lets the rest be split, the miner tries only the eight
+  with the most neighbors. After those, it takes any that every trace has exactly once.
+- A label prints in quotes, with JSON's escapes, unless it's a word of ASCII letters, digits and
+  underscores that isn't `skip` or an operator's name.
