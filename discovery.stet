@@ -124,15 +124,8 @@ fn Model.follow(self, activities: [Label]) -> (Run<Label>, Size) {
 
   var case = @start()
   for at, activity in activities {
+    // The run always stands for the model after the activities that it has taken.
     invariant @leads_to(activities[..at], case)
-
-    prove every whole: List<Label> {
-      if activities[..=at].is_prefix_of(whole) {
-        activities[..at].is_prefix_of(whole)
-          and whole[at..][0] == activity
-          and whole[at..][1..] == whole[at + 1..]
-      }
-    }
 
     if not case.step(activity) { return (case, at) }
   }

@@ -29,12 +29,6 @@ pub fn Run.step(edit self, activity: Label) -> Bool {
 
   claim result or identical(self, old self)
 
-  prove every activities: List<Label> {
-    if activities.size > 0 {
-      @alphabet.numbered(activities)[1..] == @alphabet.numbered(activities[1..])
-    }
-  }
-
   @rest = stepping.after(@rest, @alphabet.number_of(activity)) else return false
   true
 }

@@ -21,10 +21,7 @@ fn in_order<T: Ordered + Key + Copy + Owned>(items: Set<T>) -> List<T> {
   claim every item in result { items.has(item) }
   claim result.strictly_sorted((a, b) => a < b)
 
-  spec keys = items.keys()
   sorted = items.keys().sorted()
-  prove keys.all_distinct(item => item)
-  proof permutation_distinct(sorted, keys, item => item)
   prove every j in 0..sorted.size {
     every i in 0..j { sorted[i] != sorted[j] }
   }

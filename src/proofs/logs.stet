@@ -34,18 +34,6 @@ proof fn next_turn(halves: Halves, trace: [Int], start: Int, end: Int, again: In
   require 0 <= start <= end <= again <= trace.size, halves.cover_up_to(trace, start)
   require halves.left.has(trace[start..end]), halves.right.has(trace[end..again])
   claim halves.cover_up_to(trace, again)
-
-  prove every body: Process {
-    every way_back: Process {
-      if replays(body, halves.left)
-          and replays(way_back, halves.right)
-          and join(:loop, body, way_back).allows(trace[again..]) {
-        join(:loop, body, way_back).allows(trace[start..])
-      }
-    }
-  } by {
-    loop_allows(body, way_back, trace[start..], end - start, again - start)
-  }
 }
 
 proof fn last_turn(halves: Halves, trace: [Int], start: Int) {

@@ -23,13 +23,11 @@ proof fn repeats_join(body: Process, trace: [Int], at: Int) {
   claim repeats(body, trace)
   decreases at
 
-  if body.allows(trace[..at]) { loop_allows(body, :skip, trace, at, at) }
   prove every again in 1..=at {
     if body.allows(trace[..at][..again]) and repeats(body, trace[..at][again..]) {
       repeats(body, trace)
     }
   } by {
     repeats_join(body, trace[again..], at - again)
-    loop_allows(body, :skip, trace, again, again)
   }
 }

@@ -22,33 +22,6 @@ proof fn sequence_rest(
     }
   } by {
     optional_allows_empty(first)
-    begins_in_first(first, second, left, trace)
-    prove trace[..0] == [] and trace[0..] == trace
-  }
-}
-
-// The runs of a sequence whose first activity belongs to its first operand.
-proof fn begins_in_first(first: Process, second: Process, rest: Process?, trace: List<Int>) {
-  require trace.size > 0, is_rest(first, trace[0], rest)
-  claim goes_on(followed_by(rest, second), trace[1..])
-    == any at in 1..=trace.size { first.allows(trace[..at]) and second.allows(trace[at..]) }
-
-  tail = trace[1..]
-  prove every at in 1..=trace.size {
-    if first.allows(trace[..at]) and second.allows(trace[at..]) {
-      goes_on(followed_by(rest, second), tail)
-    }
-  } by {
-    prove trace[..at][1..] == tail[..at - 1] and trace[at..] == tail[at - 1..]
-    if rest is some(more) { sequence_allows(more, second, tail, at - 1) }
-  }
-
-  prove every at in 0..=tail.size {
-    if goes_on(rest, tail[..at]) and second.allows(tail[at..]) {
-      first.allows(trace[..at + 1]) and second.allows(trace[at + 1..])
-    }
-  } by {
-    prove trace[..at + 1][1..] == tail[..at] and trace[at + 1..] == tail[at..]
   }
 }
 
@@ -111,8 +84,6 @@ proof fn loop_rest(
   } by {
     optional_allows_empty(body)
     loop_begins(body, way_back, trace)
-    begins_in_first(body, later_turns(whole, way_back), left, trace)
-    if body.is_optional() { begins_in_first(way_back, whole, right, trace) }
   }
 }
 
