@@ -22,7 +22,7 @@ fn main() {
   Console.print("{model.tree()}")
   // true
   Console.print("{model.accepts(session("hello get quit"), verb_of)}")
-  // deviates(Deviation { at: 3, expected: ["get"] })
+  // deviates at position 3, which allows ["get"]
   Console.print("{model.check(session("hello get put quit"), verb_of)}")
 }
 ```
@@ -56,7 +56,7 @@ The model often allows runs that nobody recorded. A trace that was seen once cou
 other, so noise can make the model very loose. Filter out the traces that you don't believe first.
 
 A million events of 30 activities take about 0.3 s to mine and 0.5 s to replay. Both slow down as
-the tree gets larger and deeper: 2.5 million events of 600 activities take 3 to 8 s and 15 to 20 s.
+the tree gets larger and deeper: 2.5 million events of 600 activities take about 5 s and 10 s.
 bench/main.stet has these logs.
 
 ## What's proved

@@ -31,6 +31,17 @@ pub type Verdict<Label: Owned> =
 // that it would have allowed there. There are none if the process was already over.
 pub data Deviation<Label: Owned> { at: Size, expected: List<Label> }
 
+pub Verdict<Label: Owned + Shown> is Shown {
+  fn text(self) -> Text {
+    match self {
+      :fits => "fits"
+      :unfinished(rest) => "is unfinished, and could end with {rest}"
+      :deviates(deviation) =>
+        "deviates at position {deviation.at}, which allows {deviation.expected}"
+    }
+  }
+}
+
 // Whether a list of activities is a complete run of the model.
 pub spec fn Model.allows(self, activities: [Label]) -> Bool {
   @process.allows(@alphabet.numbered(activities))

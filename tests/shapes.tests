@@ -78,3 +78,10 @@ test "an activity that every trace has once is kept out of the permissive loop" 
 test "a silent loop isn't put straight around another" {
   expect shape(tangle + " aebf") == "loop(choice(a, b, c, d, e, f, g, h), skip)"
 }
+
+test "a verdict can be printed" {
+  model = discover([[1, 2, 3]], activity => activity)
+  expect "{model.check([1, 2, 3], activity => activity)}" == "fits"
+  expect "{model.check([1], activity => activity)}" == "is unfinished, and could end with [2, 3]"
+  expect "{model.check([1, 3], activity => activity)}" == "deviates at position 1, which allows [2]"
+}
