@@ -89,7 +89,12 @@ fn divides_skips(follows: Follows, stages: [List<Int>]) -> List<Bool> {
     }
   }
 
-  // Of two blocks that overlap, only the first is kept, since together they might be everything.
+  // Blocks that overlap aren't joined, since together they might be everything. The later one keeps
+  // what's left of it.
+  for stage in 1..count {
+    block_end[stage] = max(block_end[stage], block_end[stage - 1])
+  }
+
   var is_divided = List.filled(count, false), stage = 0
   while stage < count {
     is_divided[stage] = true

@@ -29,6 +29,11 @@ test "stages that are skipped together stay together" {
   expect shape("a c abc") == "sequence(choice(sequence(a, choice(b, skip)), skip), choice(c, skip))"
 }
 
+test "stages stay together even if their skip overlaps an earlier one" {
+  expect shape("abcdef adef abf")
+    == "sequence(a, choice(sequence(b, choice(c, skip)), skip), choice(sequence(d, e), skip), f)"
+}
+
 test "what can already be skipped isn't made optional again" {
   expect shape("a b ab ") == "sequence(choice(a, skip), choice(b, skip))"
 }
