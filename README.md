@@ -31,7 +31,7 @@ demo/main.stet maps a hospital's patient pathways, and follows a patient as the 
 
 | Call | What it gives |
 |-|-|
-| `discover(traces, label_of)` | A `Model`. A label is any ordered value but a float, such as a Text, an Int or a tuple. For a variant, use its `name`. |
+| `discover(traces, label_of)` | A `Model`. A label is any ordered value but a float, such as a Text, an Int or a tuple. For a variant, return its `name` as a Text. |
 | `model.tree()` | A `Tree` to match on. `"{tree}"` prints it on one line, and `tree.outline()` on several. |
 | `model.activities()` | The labels that the traces had, in order. |
 | `model.accepts(trace, label_of)` | Whether the trace is a complete run. |
