@@ -16,6 +16,8 @@
 ## Other rules
 - An activity that the log never had is a deviation, like any other event that's out of place.
 - A refused step leaves a run as it was, so the caller can ignore that event and carry on.
+- A model may accept the empty trace though the log had none, if each of its parts was skipped in
+  some trace. The log `a`, `b`, `ab` gives an optional `a` and then an optional `b`.
 - Stages of a sequence that are only ever skipped together are optional together.
 - A sequence, a choice or a concurrent node never has a child of its own kind, and what can already
   be skipped isn't made optional again.

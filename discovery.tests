@@ -26,9 +26,16 @@ test "shuffling or repeating the traces gives the same model" (
   expect discover(others, itself) == discover(traces, itself)
 }
 
-test "an empty trace is only accepted if the log calls for it" {
+test "an empty trace in the log makes the model optional" {
   expect takes(model_from(["", "a"]), "")
   expect not takes(model_from(["a"]), "")
+}
+
+test "parts that were each skipped can all be skipped, though no trace was empty" {
+  model = model_from(["a", "b", "ab", "ba", "aa", "bb"])
+  expect "{model.tree()}" == "concurrent(choice(loop(a, skip), skip), choice(loop(b, skip), skip))"
+  expect takes(model, "")
+  expect takes(model_from(["a", "b", "ab"]), "")
 }
 
 test "a log with no events gives a model that does nothing" {
