@@ -1,8 +1,10 @@
 // Compares the package with the plain reading of the tree that it shows.
 
-import discovery { discover }
+import discovery { Deviation, Model, Tree, discover }
+import random
 
 import ./plain
+import ./samples
 
 type Activity = Int where 1 <= it <= 4
 type Trace = List<Activity> where it.size <= 6
@@ -59,4 +61,74 @@ test "a deviation is at the first event that no run has there" (traces: Traces, 
   expect not onward.is_empty()
   expect deviation.expected == Set.of(onward.filter_map(run => run.get(done.size))).keys().sorted()
   expect not deviation.expected.has(trace[deviation.at])
+}
+
+test "the two plain readings of a tree agree" (seed: u64) {
+  var rng = random.new(seed)
+  tree = samples.any_tree([1, 2, 3], edit rng)
+
+  // This leaves room for three events, and then for each activity once.
+  runs = plain.runs_of(tree, 6)
+  for trace in plain.all_traces([1, 2, 3], 3) {
+    expect plain.is_run(tree, trace) == runs.has(trace)
+    expect plain.is_start_of_run(tree, trace) == runs.any(run => run.starts_with(trace))
+  }
+}
+
+test "a large model gives the verdicts that its tree calls for" (seed: u64) {
+  var rng = random.new(seed)
+  activities = 5 + rng.below(26)
+  log = samples.noisy_log(activities, edit rng)
+  model = discover(log, itself)
+  tree = model.tree()
+  expect plain.leaves_of(tree).sorted() == Set.of(log.flat_map(trace => trace)).keys().sorted()
+
+  for recorded in log.first_items(3) {
+    played = samples.play(tree, edit rng)
+    for trace in [recorded, played] {
+      expect_verdict(model, trace.first_items(25))
+      expect_verdict(model, samples.damaged(copy trace.first_items(25), activities + 1, edit rng))
+    }
+  }
+}
+
+fn expect_verdict(model: Model<Int>, trace: [Int]) {
+  tree = model.tree()
+  expect model.accepts(trace, itself) == plain.is_run(tree, trace)
+  match model.check(trace, itself) {
+    :fits => expect plain.is_run(tree, trace)
+    :unfinished(rest) => expect not plain.is_run(tree, trace) and plain.is_run(tree, trace + rest)
+    :deviates(Deviation { at, expected }) => {
+      expect plain.is_start_of_run(tree, trace[..at])
+      expect not plain.is_start_of_run(tree, trace[..=at])
+      expect expected
+        == model.activities().filter(label => plain.is_start_of_run(tree, trace[..at] + [label]))
+    }
+  }
+}
+
+test "no node has a child of its own kind, or a skip that it doesn't need" (seed: u64) {
+  var rng = random.new(seed)
+  expect_tidy(discover(samples.noisy_log(2 + rng.below(20), edit rng), itself).tree())
+}
+
+fn expect_tidy(tree: Tree<Int>) {
+  match tree {
+    :skip | :activity(_) => {}
+    :sequence(all) => expect all.size > 1 and not all.any(child => child is :sequence(_) | :skip)
+    :concurrent(all) =>
+      expect all.size > 1 and not all.any(child => child is :concurrent(_) | :skip)
+    :choice(all) => {
+      expect all.size > 1 and not all.any(child => child is :choice(_))
+      if all.has(:skip) { expect all.count(child => plain.is_run(child, [])) == 1 }
+    }
+    :loop(body, way_back) => {
+      expect_tidy(body)
+      expect_tidy(way_back)
+    }
+  }
+
+  if tree is :sequence(all) | :choice(all) | :concurrent(all) {
+    for child in all { expect_tidy(child) }
+  }
 }

@@ -1,5 +1,5 @@
-// A slow, plain reading of a process tree. It lists the tree's runs, and shares no code with the
-// package's replay.
+// A slow, plain reading of a process tree. It lists the tree's runs or matches a trace against it,
+// and shares no code with the package's replay.
 
 import discovery { Tree }
 
@@ -60,6 +60,52 @@ fn weave(edit runs: Runs, done: [Int], first: [Int], second: [Int]) {
 
   weave(edit runs, done + first[..1], first[1..], second)
   weave(edit runs, done + second[..1], first, second[1..])
+}
+
+// Whether the trace is a complete run of the tree, which mustn't have a label twice.
+pub fn is_run(tree: Tree<Int>, trace: [Int]) -> Bool { matches(tree, trace, false) }
+
+// Whether some run of the tree begins with the trace.
+pub fn is_start_of_run(tree: Tree<Int>, trace: [Int]) -> Bool { matches(tree, trace, true) }
+
+fn matches(tree: Tree<Int>, trace: [Int], may_go_on: Bool) -> Bool {
+  if own_events(tree, trace).size < trace.size { return false }
+  match tree {
+    :skip => true
+    :activity(_) => trace.size == 1 or (trace.is_empty() and may_go_on)
+    :choice(children) => children.any(child => matches(child, trace, may_go_on))
+    :concurrent(children) =>
+      children.all(child => matches(child, own_events(child, trace), may_go_on))
+    :sequence(children) => {
+      var at = 0
+      for child in children {
+        end = at + own_events(child, trace).size
+        if not matches(child, trace[at..end], may_go_on and end == trace.size) { return false }
+        at = end
+      }
+
+      true
+    }
+    :loop(body, way_back) => {
+      var starts = Set.of([0]), ends = Set<Int>()
+      for at in 0..=trace.size {
+        // An empty turn may lead to the way back, and an empty way back to a turn.
+        for _ in 0..2 {
+          if starts.any(from => is_run(body, trace[from..at])) { ends.add(at) }
+          if ends.any(from => is_run(way_back, trace[from..at])) { starts.add(at) }
+        }
+      }
+
+      if not may_go_on { return ends.has(trace.size) }
+      starts.any(from => is_start_of_run(body, trace[from..]))
+        or ends.any(from => is_start_of_run(way_back, trace[from..]))
+    }
+  }
+}
+
+fn own_events(tree: Tree<Int>, trace: [Int]) -> List<Int> {
+  leaves = leaves_of(tree)
+  trace.filter(label => leaves.has(label))
 }
 
 // The labels of the tree's leaves, from left to right.
