@@ -4,6 +4,7 @@ import discovery { Tree, discover }
 import random { Rng }
 
 import ./plain
+import ./samples
 
 // With five activities, each pair that can follow each other does so in some run of this size.
 const longest_run = 9
@@ -31,3 +32,114 @@ test "a tree is rediscovered from its runs" (seed: u64) {
   runs = plain.runs_of(random_tree(labels, edit rng), longest_run)
   expect plain.runs_of(discover(runs.keys(), label => label).tree(), longest_run) == runs
 }
+
+test "a larger tree is rediscovered, with its skips and silent loops" (seed: u64) {
+  var rng = random.new(seed)
+  tree = tree_with_skips(samples.labels(6 + rng.below(11), edit rng), edit rng)
+  found = discover(telling_runs(tree), label => label).tree()
+  expect "{tidied(found)}" == "{tidied(tree)}"
+}
+
+// A tree that a log can tell from any other: no node can be skipped just because its parts can, and
+// a loop's body begins with an activity that can't end it.
+fn tree_with_skips(labels: [Int], edit rng: Rng) -> Tree<Int> {
+  if labels is [only] { return :activity(only) }
+  kind = rng.below(10)
+  if kind == 0 and labels.size > 2 {
+    // With fewer than three stages, those of a silent loop would look like concurrent branches.
+    return :loop(:sequence([loop_body(labels[1..], edit rng), :activity(labels[0])]), :skip)
+  }
+
+  middle = 1 + rng.below(labels.size - 1)
+  var right = tree_with_skips(labels[middle..], edit rng)
+  if kind <= 2 and middle > 1 { return :loop(loop_body(labels[..middle], edit rng), right) }
+
+  left = tree_with_skips(labels[..middle], edit rng)
+  if kind <= 4 { return :choice([left, right]) }
+
+  // Which activities follow which can't show that concurrent branches are skipped together.
+  is_merged = kind <= 6 and right is :concurrent(_)
+  if rng.below(3) == 0 and not is_merged { right = :choice([right, :skip]) }
+  match kind {
+    5 | 6 => :concurrent([left, right])
+    7 => :sequence([right, left])
+    else => :sequence([left, right])
+  }
+}
+
+fn loop_body(labels: [Int], edit rng: Rng) -> Tree<Int> {
+  :sequence([:activity(labels[0]), tree_with_skips(labels[1..], edit rng)])
+}
+
+// A few runs that show every fact that any run of the tree does. Its nodes have two children.
+fn telling_runs(tree: Tree<Int>) -> List<List<Int>> {
+  (lefts, rights) = match tree {
+    :skip => return [[]]
+    :activity(label) => return [[label]]
+    :sequence(all) | :choice(all) | :concurrent(all) => (telling_runs(all[0]), telling_runs(all[1]))
+    :loop(body, way_back) => (telling_runs(body), telling_runs(way_back))
+  }
+
+  labels = plain.leaves_of(tree)
+  var runs = List<List<Int>>(), seen = Set<Fact>()
+  for left in lefts {
+    for right in rights {
+      for run in combined(tree, left, right, lefts[0]) {
+        known = seen.size
+        seen.extend(facts_of(run, labels))
+        if seen.size > known { runs.push(run) }
+      }
+    }
+  }
+
+  runs
+}
+
+// A run's start and end count as the label 0.
+type Fact = neighbors(Int, Int) | one_without_other(Int, Int)
+
+fn facts_of(run: [Int], labels: [Int]) -> List<Fact> {
+  marked = [0] + run + [0]
+  var facts = List<Fact>()
+  for at in 1..marked.size { facts.push(:neighbors(marked[at - 1], marked[at])) }
+  for missing in labels.filter(label => not run.has(label)) {
+    for label in run { facts.push(:one_without_other(label, missing)) }
+  }
+
+  facts
+}
+
+fn combined(tree: Tree<Int>, left: [Int], right: [Int], other_left: [Int]) -> List<List<Int>> {
+  var runs = List<List<Int>>()
+  match tree {
+    :choice(_) => runs = [copy left, copy right]
+    :loop(_, _) => runs = [copy left, left + right + other_left, other_left + right + left]
+    :concurrent(_) => for i in 0..=left.size {
+      for j in 0..=right.size {
+        runs.push(left[..i] + right[..j] + left[i..] + right[j..])
+        runs.push(right[..j] + left[..i] + right[j..] + left[i..])
+      }
+    }
+    else => runs.push(left + right)
+  }
+
+  runs
+}
+
+// Merges nested operators of one kind, and sorts the children whose order means nothing.
+fn tidied(tree: Tree<Int>) -> Tree<Int> {
+  match tree {
+    :skip | :activity(_) => tree
+    :sequence(all) => :sequence(all.map(tidied)
+      .flat_map(child => if child is :sequence(own) { own } else { [child] }))
+    :choice(all) => :choice(sorted(all.map(tidied)
+      .flat_map(child => if child is :choice(own) { own } else { [child] })))
+    :concurrent(all) => :concurrent(
+      sorted(all.map(tidied)
+        .flat_map(child => if child is :concurrent(own) { own } else { [child] }))
+    )
+    :loop(body, way_back) => :loop(tidied(body), tidied(way_back))
+  }
+}
+
+fn sorted(trees: [Tree<Int>]) -> List<Tree<Int>> { trees.sorted_by(tree => "{tree}") }

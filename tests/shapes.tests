@@ -90,3 +90,7 @@ test "a verdict can be printed" {
   expect "{model.check([1], activity => activity)}" == "is unfinished, and could end with [2, 3]"
   expect "{model.check([1, 3], activity => activity)}" == "deviates at position 1, which allows [2]"
 }
+
+test "branches that are skipped together are each optional, which is looser than the log" {
+  expect shape("x xab xba axb bxa abx bax") == "concurrent(choice(a, skip), choice(b, skip), x)"
+}
