@@ -5,6 +5,9 @@
   the tree that does nothing, as a log of empty traces does.
 - It doesn't say whether a label may be a float. It may not, since NaN has no place in an order, and
   the tree would then depend on the order of the traces.
+- It doesn't say whether a concurrent split "fits" when the miner would have to guess which of the
+  activities that only begin traces go with which of those that only end them. It doesn't guess, since
+  a wrong pair loses their order, and goes on to try a loop.
 
 ## Rules that must always hold
 1. The model replays every trace that I gave it, even an empty one.
