@@ -92,7 +92,7 @@ fn Halves.add_loop(edit self, trace: [Int], on_left: Set<Int>) {
 
 // Splits a log for a loop whose way back is silent. A new turn begins wherever one of `lasts` is
 // directly followed by one of `firsts`.
-pub fn split_turns(take log: Log, lasts: Set<Int>, firsts: Set<Int>) -> Halves {
+pub fn split_turns(take log: Log, take lasts: Set<Int>, take firsts: Set<Int>) -> Halves {
   claim every trace in old log { result.cover(:loop, trace) }
 
   var halves = Halves {}

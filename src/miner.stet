@@ -2,14 +2,14 @@
 
 part proofs/miner
 
-import ./cuts
+import ./cuts { Cut }
 import ./fallbacks { Plan }
 import ./follows { Follows }
 import ./logs { Halves, Log, replays }
 import ./process { Operator, Process, join, loop_allows, optional_allows_empty }
 
-// Each log is used up before its parts are mined. A deep tree would otherwise hold a copy of it for
-// every level.
+// Each log and plan is used up before its parts are mined. A deep tree would otherwise hold a copy
+// of them for every level.
 // allow(may-not-terminate): each split leaves fewer activities, or else shorter traces, in every part.
 pub fn mine(take log: Log) -> Process {
   claim replays(result, old log)
@@ -18,10 +18,13 @@ pub fn mine(take log: Log) -> Process {
   if log.swap_remove([]) { return optional(mine(log)) }
   if log.size == 1 and log.keys() is [[only]] { return :activity(only) }
 
-  match plan_for(log) {
-    :cut(cut) => mine_parts(log, cut.operator, cut.parts)
+  match take plan_for(log) {
+    :cut(cut) => {
+      Cut { operator, parts } = take cut
+      mine_parts(log, operator, parts)
+    }
     :repeat(turns) => {
-      Halves { left, right } = take logs.split_turns(log, turns.lasts, turns.firsts)
+      Halves { left, right } = take logs.split_turns(log, take turns.lasts, take turns.firsts)
       looped(mine(left), mine(right))
     }
   }
@@ -33,13 +36,17 @@ fn plan_for(log: Log) -> Plan {
 }
 
 // Halving the parts keeps the process shallow, and reads each event once for each halving.
-fn mine_parts(take log: Log, operator: Operator, parts: [List<Int>]) -> Process {
+fn mine_parts(take log: Log, operator: Operator, take parts: List<List<Int>>) -> Process {
   claim replays(result, old log)
 
-  if parts.size <= 1 { return mine(log) }
-  (first, second) = (parts[..parts.size / 2], parts[parts.size / 2..])
-  Halves { left, right } = take logs.split(log, operator, Set.of(first.flat_map(part => part)))
-  join(operator, mine_parts(left, operator, first), mine_parts(right, operator, second))
+  if parts.size <= 1 {
+    drop(parts)
+    return mine(log)
+  }
+
+  second = parts.split_off(parts.size / 2)
+  Halves { left, right } = take logs.split(log, operator, Set.of(parts.flat_map(part => part)))
+  join(operator, mine_parts(left, operator, parts), mine_parts(right, operator, second))
 }
 
 fn optional(take process: Process) -> Process {
