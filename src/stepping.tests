@@ -1,3 +1,8 @@
+import random
+
+import ../tests/samples
+import ./miner
+
 fn replayed(process: Process, trace: [Int]) -> Process? {
   var rest = process
   for activity in trace { rest = try after(rest, activity) }
@@ -38,4 +43,28 @@ test "a long replay through ambiguous loops stays small" {
   process = join(:loop, join(:concurrent, ones, twos), :skip)
   rest = replayed(process, List.filled_by(1000, at => 1 + at % 3 / 2)) else panic("it fits")
   expect size_of(rest) < 100
+}
+
+// No bound is known for every model. These have fixed seeds, so the limits can be close to what
+// replay needs today, and a change that merges fewer readings of a trace exceeds them.
+test "a run's state stays small on models mined from noisy logs" {
+  var all_models = 0, all_peaks = 0
+  for seed in 0..100 {
+    var rng = random.new(u64(seed))
+    process = miner.mine(Set.of(samples.noisy_log(5 + rng.below(26), edit rng)))
+    var rest = process, peak = 0
+    for _ in 0..300 {
+      var offered = List<Int>()
+      add_first_activities(rest, edit offered)
+      activity = rng.choice(offered) else break
+      rest = after(rest, activity) else panic("it was offered")
+      peak = max(peak, size_of(rest))
+      expect peak <= 10 * size_of(process)
+    }
+
+    all_models += size_of(process)
+    all_peaks += peak
+  }
+
+  expect 10 * all_peaks <= 21 * all_models
 }
