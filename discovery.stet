@@ -110,6 +110,24 @@ pub fn Model.check<Label: Key + Copy + Owned, Event>(
     if result is :unfinished(rest) and whole == activities + rest { @allows(whole) }
   }
 
+  // No way to finish it is shorter.
+  claim every whole: List<Label> {
+    if result is :unfinished(rest) and activities.is_prefix_of(whole) and @allows(whole) {
+      activities.size + rest.size <= whole.size
+    }
+  }
+
+  // Whatever could have come instead is expected. proved.stet shows that nothing else is, and that
+  // the trace was fine until then.
+  claim every whole: List<Label> {
+    if result is :deviates(deviation)
+        and deviation.at < min(trace.size, whole.size)
+        and activities[..deviation.at].is_prefix_of(whole)
+        and @allows(whole) {
+      deviation.expected.has(whole[deviation.at])
+    }
+  }
+
   claim if result is :deviates(deviation) {
     deviation.at < trace.size and every whole: List<Label> {
       if activities[..=deviation.at].is_prefix_of(whole) { not @allows(whole) }
@@ -118,6 +136,12 @@ pub fn Model.check<Label: Key + Copy + Owned, Event>(
 
   (case, taken) = @follow(trace.map(label_of))
   if taken < trace.size {
+    prove every whole: List<Label> {
+      if taken < whole.size and activities[..taken].is_prefix_of(whole) and @allows(whole) {
+        case.allows(whole[taken..]) and whole[taken..][0] == whole[taken]
+      }
+    }
+
     return :deviates(Deviation { at: taken, expected: case.next_activities() })
   }
 
@@ -125,7 +149,7 @@ pub fn Model.check<Label: Key + Copy + Owned, Event>(
 }
 
 // Takes as many of the activities as the model allows, and returns the run and that number.
-fn Model.follow(self, activities: [Label]) -> (Run<Label>, Size) {
+internal fn Model.follow(self, activities: [Label]) -> (Run<Label>, Size) {
   claim result.1 <= activities.size and @leads_to(activities[..result.1], result.0)
   claim every whole: List<Label> {
     if result.1 < activities.size and activities[..=result.1].is_prefix_of(whole) {

@@ -49,6 +49,29 @@ pub fn checks_agree(model: Model<Text>, trace: [Event]) -> Bool {
   (model.check(trace, activity_of) is :fits) == model.accepts(trace, activity_of)
 }
 
+// A deviation is at the first wrong event: the events before it do begin a run that's accepted.
+// `follow` only helps to find that run.
+pub fn was_fine_until_deviation(model: Model<Text>, trace: [Event]) -> Bool {
+  claim result
+
+  :deviates(deviation) = model.check(trace, activity_of) else return true
+  activities = trace.map(activity_of)
+  (run, _) = model.follow(activities)
+  model.accepts(activities[..deviation.at] + run.completion(), itself)
+}
+
+// Each activity that a deviation expects does come there in a run that's accepted.
+pub fn expects_only_what_fits(model: Model<Text>, trace: [Event], activity: Text) -> Bool {
+  claim result
+
+  :deviates(deviation) = model.check(trace, activity_of) else return true
+  if not deviation.expected.has(activity) { return true }
+  activities = trace.map(activity_of)
+  var run = model.follow(activities).0
+  _ = run.step(activity)
+  model.accepts(activities[..deviation.at] + [activity] + run.completion(), itself)
+}
+
 // Shuffling or repeating the traces gives the same model.
 pub proof fn ignores_order_and_repeats(traces: [List<Event>], others: [List<Event>]) {
   require every trace in traces { others.has(trace) }

@@ -93,6 +93,9 @@ pub proof fn optional_allows_empty(process: Process) {
 // Returns one of the shortest complete runs. Every process has one, which is why none can deadlock.
 pub fn Process.shortest_run(self) -> List<Int> {
   claim @allows(result)
+  claim every trace: List<Int> {
+    if @allows(trace) { result.size <= trace.size }
+  }
 
   branch = match self {
     :skip => return []

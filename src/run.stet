@@ -47,6 +47,13 @@ pub fn Run.next_activities<Label: Key + Copy + Owned>(self) -> List<Label> {
     result.has(activity) == stepping.can_begin(@rest, @alphabet.number_of(activity))
   }
 
+  claim every activities: List<Label> {
+    if activities.size > 0 and @allows(activities) { result.has(activities[0]) }
+  } by {
+    stepping.begins_as_its_runs_do(@rest, @alphabet.numbered(activities))
+    prove @alphabet.numbered(activities)[0] == @alphabet.number_of(activities[0])
+  }
+
   var numbers = List<Int>()
   stepping.add_first_activities(@rest, edit numbers)
   numbers.sort()
@@ -57,6 +64,9 @@ pub fn Run.next_activities<Label: Key + Copy + Owned>(self) -> List<Label> {
 // Returns one of the shortest ways to finish the run. There always is one.
 pub fn Run.completion<Label: Key + Copy + Owned>(self) -> List<Label> {
   claim @allows(result)
+  claim every activities: List<Label> {
+    if @allows(activities) { result.size <= activities.size }
+  }
 
   @alphabet.labels_of(@rest.shortest_run())
 }

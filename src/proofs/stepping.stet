@@ -124,3 +124,24 @@ proof fn loop_begins(body: Process, way_back: Process, trace: List<Int>) {
     }
   }
 }
+
+pub proof fn begins_as_its_runs_do(process: Process, trace: List<Int>) {
+  claim if 0 < trace.size <= 1 << 48 and process.allows(trace) { can_begin(process, trace[0]) }
+  decreases process.node_count()
+
+  if 0 < trace.size <= 1 << 48 and process is :branch(branch) {
+    (left, right) = (branch.left, branch.right)
+    optional_allows_empty(left)
+    prove every part: List<Int> {
+      if part.size > 0 and left.allows(part) { can_begin(left, part[0]) }
+    } by {
+      begins_as_its_runs_do(left, part)
+    }
+
+    prove every part: List<Int> {
+      if part.size > 0 and right.allows(part) { can_begin(right, part[0]) }
+    } by {
+      begins_as_its_runs_do(right, part)
+    }
+  }
+}
