@@ -75,7 +75,10 @@ pub fn Model.activities(self) -> [Label] { @alphabet.labels }
 
 // The model as a tree to inspect or print. Each activity is in it once.
 pub fn Model.tree<Label: Key + Copy + Owned>(self) -> Tree<Label> {
-  tree.tree_of(@process, @alphabet.labels)
+  // The tree that's shown allows just what the model does.
+  claim every activities: List<Label> { result.allows(activities) == @allows(activities) }
+
+  tree.tree_of(@process, @alphabet)
 }
 
 // Begins a case, to follow as its events arrive.

@@ -34,6 +34,14 @@ pub fn never_deadlocks(model: Model<Text>, steps: [Text]) -> Bool {
   model.accepts(done + run.completion(), itself)
 }
 
+// A new trace is accepted exactly when the tree that's shown allows it.
+pub fn accepts_what_is_shown(model: Model<Text>, trace: [Event]) -> ProofOnly<Bool> {
+  claim result
+
+  (tree, is_accepted) = (model.tree(), model.accepts(trace, activity_of))
+  proof_only(is_accepted == tree.allows(trace.map(activity_of)))
+}
+
 // A run offers exactly the activities that it would take.
 pub fn offers_what_it_takes(run: Run<Text>, activity: Text) -> Bool {
   claim result

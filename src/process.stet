@@ -47,7 +47,7 @@ pub spec fn Process.allows(self, trace: [Int]) -> Bool {
 }
 
 // Whether `trace` is the other two woven together, each in its own order.
-pub spec fn interleaves(trace: [Int], first: [Int], second: [Int]) -> Bool {
+pub spec fn interleaves<T: Exact>(trace: [T], first: [T], second: [T]) -> Bool {
   claim if result { trace.size == first.size + second.size }
 
   if trace.size == 0 { return first.size == 0 and second.size == 0 }

@@ -1,8 +1,11 @@
 // The process tree that users see, with their own labels in it.
 
+part proofs/tree, proofs/weaving
+
 import json
 
-import ./process { Operator, Process }
+import ./alphabet { Alphabet }
+import ./process { Operator, Process, interleaves, join }
 
 pub type Tree<Label: Owned> =
   // Does nothing. A choice with this in it is optional.
@@ -17,46 +20,128 @@ pub type Tree<Label: Owned> =
   // Runs the first child, and then any number of times the second followed by the first.
   | loop(Tree<Label>, Tree<Label>)
 
-// Spells out a process, whose activities are positions in `labels`. An operator that's nested in
-// the same one is merged with it, except for a loop.
+// Whether `trace` is a complete run of the tree.
+pub spec fn Tree.allows<Label: Key + Owned>(self, trace: [Label]) -> Bool {
+  decreases (@node_count(), 0, trace.size)
+
+  match self {
+    :skip => trace.size == 0
+    :activity(label) => trace.size == 1 and trace[0] == label
+    :sequence(children) => allow_in_turn(children, trace)
+    :choice(children) => allow_one(children, trace)
+    :concurrent(children) => allow_woven(children, trace)
+    :loop(body, way_back) => body.allows(trace) or any again in 1..=trace.size {
+      any at in 0..=again {
+        body.allows(trace[..at]) and way_back.allows(trace[at..again]) and @allows(trace[again..])
+      }
+    }
+  }
+}
+
+spec fn allow_in_turn<Label: Key + Owned>(children: [Tree<Label>], trace: [Label]) -> Bool {
+  decreases (children.sum(child => child.node_count()), 1, 0)
+
+  if children.size == 0 { return trace.size == 0 }
+  any at in 0..=trace.size {
+    children[0].allows(trace[..at]) and allow_in_turn(children[1..], trace[at..])
+  }
+}
+
+spec fn allow_one<Label: Key + Owned>(children: [Tree<Label>], trace: [Label]) -> Bool {
+  decreases (children.sum(child => child.node_count()), 1, 0)
+
+  children.size > 0 and (children[0].allows(trace) or allow_one(children[1..], trace))
+}
+
+spec fn allow_woven<Label: Key + Owned>(children: [Tree<Label>], trace: [Label]) -> Bool {
+  decreases (children.sum(child => child.node_count()), 1, 0)
+
+  if children.size == 0 { return trace.size == 0 }
+  any first: List<Label> {
+    any rest: List<Label> {
+      interleaves(trace, first, rest)
+        and children[0].allows(first)
+        and allow_woven(children[1..], rest)
+    }
+  }
+}
+
+spec fn Tree.node_count(self) -> Int {
+  claim result >= 1
+
+  match self {
+    :skip | :activity(_) => 1
+    :sequence(all) | :choice(all) | :concurrent(all) => 1 + all.sum(child => child.node_count())
+    :loop(body, way_back) => 1 + body.node_count() + way_back.node_count()
+  }
+}
+
+// Spells out a process with the alphabet's labels. An operator that's nested in the same one is
+// merged with it, except for a loop.
 // allow(deep-input): the miner has already recursed as deep as the process goes.
-pub fn tree_of<Label: Copy + Owned>(process: Process, labels: [Label]) -> Tree<Label> {
+pub fn tree_of<Label: Key + Copy + Owned>(
+  process: Process,
+  alphabet: Alphabet<Label>,
+) -> Tree<Label> {
+  claim every trace: List<Label> {
+    result.allows(trace) == process.allows(alphabet.numbered(trace))
+  }
+
   claim terminates
-  decreases process.node_count()
+  decreases (process.node_count(), 0)
 
   branch = match process {
     :skip => return :skip
-    :activity(number) => return :activity(labels[number])
+    :activity(number) => return :activity(alphabet.labels[number])
     :branch(branch) => branch
   }
 
   (left, right) = (branch.left, branch.right)
   match branch.operator {
-    :sequence => :sequence(children_of(:sequence, left, right, labels))
-    :choice => :choice(children_of(:choice, left, right, labels))
-    :concurrent => :concurrent(children_of(:concurrent, left, right, labels))
-    :loop => :loop(tree_of(left, labels), tree_of(right, labels))
+    :sequence => :sequence(children_of(:sequence, left, right, alphabet))
+    :choice => :choice(children_of(:choice, left, right, alphabet))
+    :concurrent => :concurrent(children_of(:concurrent, left, right, alphabet))
+    :loop => {
+      (body, way_back) = (tree_of(left, alphabet), tree_of(right, alphabet))
+      proof loops_agree(body, way_back, left, right, alphabet)
+      :loop(body, way_back)
+    }
   }
 }
 
-fn children_of<Label: Copy + Owned>(
+fn children_of<Label: Key + Copy + Owned>(
   operator: Operator,
   left: Process,
   right: Process,
-  labels: [Label],
+  alphabet: Alphabet<Label>,
 ) -> List<Tree<Label>> {
-  decreases left.node_count() + right.node_count()
+  require operator != :loop
+  claim stand_for(operator, result, join(operator, left, right), alphabet)
+  decreases (left.node_count() + right.node_count(), 1)
 
-  var children = List<Tree<Label>>()
-  for operand in [left, right] {
-    if operand is :branch(branch) and branch.operator == operator {
-      children.append(children_of(operator, branch.left, branch.right, labels))
-    } else {
-      children.push(tree_of(operand, labels))
-    }
+  first = children_in(operator, left, alphabet)
+  second = children_in(operator, right, alphabet)
+  proof joined_lists_agree(operator, first, second, left, right, alphabet)
+  first + second
+}
+
+// The children that one operand gives to a node.
+fn children_in<Label: Key + Copy + Owned>(
+  operator: Operator,
+  operand: Process,
+  alphabet: Alphabet<Label>,
+) -> List<Tree<Label>> {
+  require operator != :loop
+  claim stand_for(operator, result, operand, alphabet)
+  decreases (operand.node_count(), 1)
+
+  if operand is :branch(branch) and branch.operator == operator {
+    return children_of(operator, branch.left, branch.right, alphabet)
   }
 
-  children
+  child = tree_of(operand, alphabet)
+  proof only_child(operator, child)
+  [child]
 }
 
 // Prints on one line, as in `sequence(admit, choice("blood test", skip))`.
