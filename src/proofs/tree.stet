@@ -86,16 +86,12 @@ proof fn loops_agree_on<Label: Key + Owned>(
     prove alphabet.numbered(trace[again..]) == numbers[again..]
   }
 
-  prove every at in 0..=trace.size { body.allows(trace[..at]) == left.allows(numbers[..at]) } by {
-    prove alphabet.numbered(trace[..at]) == numbers[..at]
-  }
+  prove every at in 0..=trace.size { body.allows(trace[..at]) == left.allows(numbers[..at]) }
 
   prove every again in 1..=trace.size {
     every at in 0..=again {
       way_back.allows(trace[at..again]) == right.allows(numbers[at..again])
     }
-  } by {
-    prove alphabet.numbered(trace[at..again]) == numbers[at..again]
   }
 }
 
@@ -128,10 +124,7 @@ proof fn choices_join<Label: Key + Owned>(
 ) {
   claim allow_one(first + second, trace) == (allow_one(first, trace) or allow_one(second, trace))
 
-  if first.size > 0 {
-    choices_join(first[1..], second, trace)
-    prove (first + second)[1..] == first[1..] + second
-  }
+  if first.size > 0 { choices_join(first[1..], second, trace) }
 }
 
 proof fn sequences_agree<Label: Key + Owned>(
@@ -153,11 +146,6 @@ proof fn sequences_agree<Label: Key + Owned>(
   prove every at in 0..=trace.size {
     (allow_in_turn(first, trace[..at]) and allow_in_turn(second, trace[at..]))
       == (left.allows(numbers[..at]) and right.allows(numbers[at..]))
-  } by {
-    prove alphabet.numbered(trace[..at]) == numbers[..at]
-      and alphabet.numbered(trace[at..]) == numbers[at..]
-    prove allow_all(:sequence, first, trace[..at]) == left.allows(numbers[..at])
-    prove allow_all(:sequence, second, trace[at..]) == right.allows(numbers[at..])
   }
 
   prove every at in 0..=trace.size {
@@ -182,18 +170,13 @@ proof fn sequences_join<Label: Key + Owned>(
   decreases first.size
 
   if first.size > 0 {
-    prove (first + second)[1..] == first[1..] + second and (first + second)[0] == first[0]
     prove every end in 0..=at {
       if first[0].allows(trace[..at][..end]) and allow_in_turn(first[1..], trace[..at][end..]) {
         allow_in_turn(first + second, trace)
       }
     } by {
-      prove trace[..at][..end] == trace[..end] and trace[..at][end..] == trace[end..][..at - end]
-      prove trace[end..][at - end..] == trace[at..]
       sequences_join(first[1..], second, trace[end..], at - end)
     }
-  } else {
-    prove first + second == second and trace[at..] == trace
   }
 }
 
@@ -216,27 +199,13 @@ proof fn sequence_splits<Label: Key + Owned>(
   decreases first.size
 
   if first.size > 0 {
-    prove (first + second)[1..] == first[1..] + second and (first + second)[0] == first[0]
     prove every end in 0..=trace.size {
       if first[0].allows(trace[..end]) and allow_in_turn(first[1..] + second, trace[end..]) {
         splits_in_turn(first, second, trace)
       }
     } by {
       sequence_splits(first[1..], second, trace[end..])
-      prove every size in 0..=trace.size - end {
-        if allow_in_turn(first[1..], trace[end..][..size])
-            and allow_in_turn(second, trace[end..][size..]) {
-          splits_in_turn(first, second, trace)
-        }
-      } by {
-        prove trace[..end + size][..end] == trace[..end]
-          and trace[..end + size][end..] == trace[end..][..size]
-        prove allow_in_turn(first, trace[..end + size])
-        prove allow_in_turn(second, trace[end + size..])
-      }
     }
-  } else {
-    prove first + second == second and trace[0..] == trace and allow_in_turn(first, trace[..0])
   }
 }
 
@@ -266,8 +235,6 @@ proof fn branches_agree<Label: Key + Owned>(
     }
   } by {
     numbers_interleave(trace, a, b, alphabet)
-    prove allow_all(:concurrent, first, a) and allow_all(:concurrent, second, b)
-    prove left.allows(alphabet.numbered(a)) and right.allows(alphabet.numbered(b))
   }
 
   prove every a: List<Int> {
@@ -278,7 +245,6 @@ proof fn branches_agree<Label: Key + Owned>(
     }
   } by {
     (in_first, in_second) = labeled(trace, a, b, alphabet)
-    prove allow_all(:concurrent, first, in_first) and allow_all(:concurrent, second, in_second)
     branches_join(first, second, trace, in_first, in_second)
   }
 }
@@ -296,7 +262,6 @@ proof fn branches_join<Label: Key + Owned>(
   decreases first.size
 
   if first.size > 0 {
-    prove (first + second)[1..] == first[1..] + second and (first + second)[0] == first[0]
     prove every a: List<Label> {
       every b: List<Label> {
         if interleaves(in_first, a, b) and first[0].allows(a) and allow_woven(first[1..], b) {
@@ -310,7 +275,6 @@ proof fn branches_join<Label: Key + Owned>(
   } else {
     either_way_round(trace, in_first, in_second)
     woven_with_nothing(trace)
-    prove first + second == second and in_first == [] and in_second == trace
   }
 }
 
@@ -336,7 +300,6 @@ proof fn branches_split<Label: Key + Owned>(
   decreases first.size
 
   if first.size > 0 {
-    prove (first + second)[1..] == first[1..] + second and (first + second)[0] == first[0]
     prove every a: List<Label> {
       every rest: List<Label> {
         if interleaves(trace, a, rest)
@@ -354,17 +317,12 @@ proof fn branches_split<Label: Key + Owned>(
           }
         }
       } by {
-        either_way_round(trace, a, rest)
-        either_way_round(rest, b, c)
         in_first = regrouped(trace, rest, a, c, b)
         either_way_round(trace, c, in_first)
         either_way_round(in_first, b, a)
-        prove allow_woven(first, in_first)
       }
     }
   } else {
     woven_with_nothing(trace)
-    either_way_round(trace, trace, [])
-    prove first + second == second and allow_woven(first, [])
   }
 }

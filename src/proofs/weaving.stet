@@ -44,13 +44,10 @@ proof fn numbers_interleave<Label: Key + Owned>(
   claim interleaves(alphabet.numbered(trace), alphabet.numbered(a), alphabet.numbered(b))
 
   if trace.size > 0 {
-    prove alphabet.numbered(trace[1..]) == alphabet.numbered(trace)[1..]
     if begins_in_first(trace, a, b) {
       numbers_interleave(trace[1..], a[1..], b, alphabet)
-      prove alphabet.numbered(a[1..]) == alphabet.numbered(a)[1..]
     } else {
       numbers_interleave(trace[1..], a, b[1..], alphabet)
-      prove alphabet.numbered(b[1..]) == alphabet.numbered(b)[1..]
     }
   }
 }
