@@ -3,7 +3,7 @@
 
 import ./cuts { Cut }
 import ./follows { Follows }
-import ./logs { Log }
+import ./logs { Log, has_step }
 
 // Trying an activity means reading the whole log again, so only the likeliest few are tried. The
 // model replays the log either way.
@@ -16,27 +16,48 @@ pub type Plan = cut(Cut) | repeat(Turns)
 // `firsts`.
 pub data Turns { lasts: Set<Int>, firsts: Set<Int> }
 
+// Whether the plan really divides the log: into parts that share no activity, or into turns.
+pub spec fn Plan.fits(self, log: Log) -> Bool {
+  match self {
+    :cut(cut) => cuts.fits(log, cut.operator, cut.parts)
+    :repeat(turns) => any last in turns.lasts {
+      any first in turns.firsts { has_step(log, last, first) }
+    }
+  }
+}
+
 // The log mustn't have an empty trace, and it has to have one with two events or more.
 pub fn choose(log: Log, follows: Follows) -> Plan {
+  require not follows.edges.is_empty()
+  claim if follows.describes(log) { result.fits(log) }
+
   (starts, ends, all) = (follows.starts(), follows.ends(), follows.nodes())
   restarts = follows.edges.count(((from, to)) => follows.is_end[from] and follows.is_start[to])
 
   // Every end leads back to every start, which is as sure a mark of a loop as any cut's.
-  if restarts == ends.size * starts.size { return repeat(follows, ends, starts) }
+  if restarts > 0 and restarts == ends.size * starts.size { return repeat(follows, ends, starts) }
 
-  if stray_activity(log, follows) is some(stray) {
-    others = follows.activities.filter(activity => activity != stray)
-    return :cut(Cut { operator: :concurrent, parts: [others, [stray]] })
+  if stray_node(log, follows) is some(stray) {
+    others = all.filter(node => node != stray)
+    if cuts.cut_of(follows, :concurrent, [others, [stray]]) is some(cut) { return :cut(cut) }
   }
 
   if restarts > 0 { return repeat(follows, ends, starts) }
   if follows.edges.any(((_, to)) => follows.is_start[to]) { return repeat(follows, all, starts) }
 
   // The permissive loop: any activity, any number of times.
+  prove follows.edges.has(follows.edges.key_at(0))
   repeat(follows, all, all)
 }
 
 fn repeat(follows: Follows, lasts: [Int], firsts: [Int]) -> Plan {
+  claim every log: Log {
+    if follows.describes(log)
+        and any (from, to) in follows.edges { lasts.has(from) and firsts.has(to) } {
+      result.fits(log)
+    }
+  }
+
   :repeat(Turns {
     lasts: Set.of(follows.activities_at(lasts)),
     firsts: Set.of(follows.activities_at(firsts)),
@@ -45,14 +66,14 @@ fn repeat(follows: Follows, lasts: [Int], firsts: [Int]) -> Plan {
 
 // Finds an activity to run beside all the others. In a small log, one that can happen at any time
 // hasn't been seen next to each of them, so it hides their structure and leaves no cut of its own.
-fn stray_activity(log: Log, follows: Follows) -> Int? {
+fn stray_node(log: Log, follows: Follows) -> Int? {
   candidates = most_connected_first(follows)
-  for activity in candidates.first_items(max_activities_tried) {
-    if cuts.find(Follows.of(without(log, activity))) is not none { return activity }
+  for node in candidates.first_items(max_activities_tried) {
+    if cuts.find(Follows.of(without(log, follows.activities[node]))) is not none { return node }
   }
 
   once = once_in_every_trace(log)
-  candidates.first_where(activity => once.has(activity))
+  candidates.first_where(node => once.has(follows.activities[node]))
 }
 
 // An activity that has no fixed place has more neighbors than those that do.
@@ -63,7 +84,7 @@ fn most_connected_first(follows: Follows) -> List<Int> {
     degree[to] += 1
   }
 
-  follows.activities_at(follows.nodes().sorted_by(node => -degree[node]))
+  follows.nodes().sorted_by(node => -degree[node])
 }
 
 fn without(log: Log, activity: Int) -> Log {

@@ -3,7 +3,7 @@
 
 import graph { Graph }
 
-import ./logs { Log }
+import ./logs { Log, has_step, is_step, occurs }
 
 // A node is a position in `activities`, which are in order.
 pub data Follows {
@@ -13,35 +13,143 @@ pub data Follows {
   is_end: List<Bool>,
 }
 
+// Whether the graph has just the log's activities and steps.
+pub spec fn Follows.describes(self, log: Log) -> Bool {
+  count = @activities.size
+  @activities.all_distinct(activity => activity)
+    and (every activity: Int { @activities.has(activity) == occurs(log, activity) })
+    and (every (from, to) in @edges { 0 <= from < count and 0 <= to < count })
+    and every from in 0..count {
+      every to in 0..count {
+        @edges.has((from, to)) == has_step(log, @activities[from], @activities[to])
+      }
+    }
+}
+
 pub fn Follows.of(log: Log) -> Follows {
-  var starts = Set<Int>(), ends = Set<Int>(), pairs = Set<(Int, Int)>()
+  claim result.describes(log)
+
+  var starts = Set<Int>(), ends = Set<Int>()
   for trace in log {
+    invariant every first: Int {
+      starts.has(first)
+        == any done in log { not _rest.has(done) and done.size > 0 and done[0] == first }
+    }
+
     if trace.is_empty() { continue }
     starts.add(trace[0])
     ends.add(trace[trace.size - 1])
-    for at in 1..trace.size { pairs.add((trace[at - 1], trace[at])) }
   }
 
+  steps = steps_of(log)
   var seen = copy starts
-  for (_, next) in pairs { seen.add(next) }
-  activities = seen.keys().sorted()
+  add_targets(edit seen, steps)
+  prove every activity: Int { seen.has(activity) == occurs(log, activity) } by {
+    occurs_first_or_next(log, activity)
+  }
 
-  var nodes = Map<Int, Int>()
-  for node, activity in activities { nodes[activity] = node }
+  activities = seen.keys().sorted()
+  prove every (from, to) in steps { activities.has(from) and activities.has(to) } by {
+    prove has_step(log, from, to)
+    prove occurs(log, from) and occurs(log, to)
+  }
 
   Follows {
-    edges: Set.of(pairs.map(((from, to)) => (nodes[from], nodes[to]))),
+    edges: edges_of(steps, activities),
     is_start: activities.map(activity => starts.has(activity)),
     is_end: activities.map(activity => ends.has(activity)),
     activities,
   }
 }
 
-pub fn Follows.nodes(self) -> List<Int> { List.filled_by(@activities.size, node => node) }
+fn steps_of(log: Log) -> Set<(Int, Int)> {
+  claim every from: Int {
+    every to: Int { result.has((from, to)) == has_step(log, from, to) }
+  }
 
-pub fn Follows.starts(self) -> List<Int> { @nodes().filter(node => @is_start[node]) }
+  var steps = Set<(Int, Int)>()
+  for trace in log {
+    invariant every from: Int {
+      every to: Int {
+        steps.has((from, to)) == any done in log { not _rest.has(done) and is_step(done, from, to) }
+      }
+    }
 
-pub fn Follows.ends(self) -> List<Int> { @nodes().filter(node => @is_end[node]) }
+    add_steps(edit steps, trace)
+  }
+
+  steps
+}
+
+fn add_steps(edit steps: Set<(Int, Int)>, trace: [Int]) {
+  claim every from: Int {
+    every to: Int {
+      steps.has((from, to)) == ((old steps).has((from, to)) or is_step(trace, from, to))
+    }
+  }
+
+  for at in 1..trace.size { steps.add((trace[at - 1], trace[at])) }
+}
+
+fn add_targets(edit seen: Set<Int>, steps: Set<(Int, Int)>) {
+  claim every activity: Int {
+    seen.has(activity)
+      == ((old seen).has(activity) or any from: Int { steps.has((from, activity)) })
+  }
+
+  for (_, next) in steps { seen.add(next) }
+}
+
+proof fn occurs_first_or_next(log: Log, activity: Int) {
+  claim occurs(log, activity)
+    == ((any trace in log { trace.size > 0 and trace[0] == activity })
+      or any from: Int { has_step(log, from, activity) })
+
+  prove every trace in log {
+    every at in 1..trace.size {
+      if trace[at] == activity { has_step(log, trace[at - 1], activity) }
+    }
+  }
+}
+
+// Puts each activity's position in its place.
+fn edges_of(steps: Set<(Int, Int)>, activities: [Int]) -> Set<(Int, Int)> {
+  proved require activities.all_distinct(activity => activity)
+  proved require every (from, to) in steps { activities.has(from) and activities.has(to) }
+  claim every (from, to) in result { 0 <= from < activities.size and 0 <= to < activities.size }
+  claim every from in 0..activities.size {
+    every to in 0..activities.size {
+      result.has((from, to)) == steps.has((activities[from], activities[to]))
+    }
+  }
+
+  var nodes = Map<Int, Int>()
+  for node, activity in activities {
+    invariant every done in 0..node { nodes.get(activities[done]) == done }
+
+    nodes[activity] = node
+  }
+
+  Set.of(steps.map(((from, to)) => (nodes[from], nodes[to])))
+}
+
+pub fn Follows.nodes(self) -> List<Int> {
+  claim every node: Int { result.has(node) == (0 <= node < @activities.size) }
+
+  List.filled_by(@activities.size, node => node)
+}
+
+pub fn Follows.starts(self) -> List<Int> {
+  claim every node in 0..@activities.size { result.has(node) == (@is_start.get(node) == true) }
+
+  @nodes().filter(node => @is_start[node])
+}
+
+pub fn Follows.ends(self) -> List<Int> {
+  claim every node in 0..@activities.size { result.has(node) == (@is_end.get(node) == true) }
+
+  @nodes().filter(node => @is_end[node])
+}
 
 pub fn Follows.graph(self) -> Graph {
   Graph.from_edges(@activities.size, @edges.keys())

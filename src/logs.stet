@@ -14,6 +14,27 @@ pub spec fn replays(process: Process, log: Log) -> Bool {
   every trace in log { process.allows(trace) }
 }
 
+pub spec fn occurs(log: Log, activity: Int) -> Bool {
+  any trace in log { trace.has(activity) }
+}
+
+// Whether `to` comes directly after `from` somewhere in the trace.
+pub spec fn is_step(trace: [Int], from: Int, to: Int) -> Bool {
+  any at in 1..trace.size { trace[at - 1] == from and trace[at] == to }
+}
+
+pub spec fn has_step(log: Log, from: Int, to: Int) -> Bool {
+  any trace in log { is_step(trace, from, to) }
+}
+
+// Whether a trace may step from one part to another. A concurrent node and a loop sort a trace's
+// events one by one, but a sequence only cuts it once, and a choice leaves it whole.
+pub table may_cross(operator: Operator, is_forward: Bool) -> Bool {
+  :choice              | _ => false
+  :sequence            | _ => is_forward
+  :concurrent or :loop | _ => true
+}
+
 // Whether any two processes that replay the halves are joined into one that allows the trace.
 pub spec fn Halves.cover(self, operator: Operator, trace: [Int]) -> Bool {
   every left: Process {

@@ -31,6 +31,8 @@ pub fn mine(take log: Log) -> Process {
 }
 
 fn plan_for(log: Log) -> Plan {
+  claim result.fits(log)
+
   follows = Follows.of(log)
   if cuts.find(follows) is some(cut) { :cut(cut) } else { fallbacks.choose(log, follows) }
 }
