@@ -1,7 +1,7 @@
 // Splits a log into the logs of an operator's operands. Each split is proved to lose no trace,
 // whichever activities it's given, so a poor choice of them can never cost the model a trace.
 
-part proofs/logs
+part proofs/logs, proofs/sides
 
 import ./process { Operator, Process, interleaves, join, loop_allows }
 
@@ -46,66 +46,130 @@ pub spec fn Halves.cover(self, operator: Operator, trace: [Int]) -> Bool {
   }
 }
 
+pub spec fn Halves.only_step_as(self, log: Log) -> Bool {
+  every from: Int {
+    every to: Int {
+      if has_step(@left, from, to) or has_step(@right, from, to) { has_step(log, from, to) }
+    }
+  }
+}
+
+// Whether the log only steps between the given activities and the others as the operator lets it.
+pub spec fn is_divided(log: Log, operator: Operator, on_left: Set<Int>) -> Bool {
+  every from: Int {
+    every to: Int {
+      if has_step(log, from, to) and on_left.has(from) != on_left.has(to) {
+        may_cross(operator, on_left.has(from))
+      }
+    }
+  }
+}
+
 // Splits a log between an operator's left operand, which has the given activities, and its right.
 pub fn split(take log: Log, operator: Operator, on_left: Set<Int>) -> Halves {
   claim every trace in old log { result.cover(operator, trace) }
 
+  // Each activity goes to its own side, and to no other.
+  claim if is_divided(old log, operator, on_left) {
+    every activity: Int {
+      occurs(result.left, activity) == (occurs(old log, activity) and on_left.has(activity))
+        and occurs(result.right, activity)
+          == (occurs(old log, activity) and not on_left.has(activity))
+    }
+  }
+
+  // The halves of a choice or a sequence have no new steps, so the same cut can divide them again.
+  claim if operator is :choice | :sequence { result.only_step_as(old log) }
+
   var halves = Halves {}
   for trace in log {
-    match operator {
-      :choice => halves.add_choice(trace, on_left)
-      :sequence => halves.add_sequence(trace, on_left)
-      :concurrent => halves.add_concurrent(trace, on_left)
-      :loop => halves.add_loop(trace, on_left)
+    invariant every done in log { _rest.has(done) or halves.cover(operator, done) }
+    invariant if operator is :choice | :sequence { halves.only_step_as(log) }
+    invariant if is_divided(log, operator, on_left) {
+      every activity: Int {
+        is_done = any done in log { not _rest.has(done) and done.has(activity) }
+        occurs(halves.left, activity) == (is_done and on_left.has(activity))
+          and occurs(halves.right, activity) == (is_done and not on_left.has(activity))
+      }
+    }
+
+    prove if is_divided(log, operator, on_left) { keeps_to_sides(trace, operator, on_left) } by {
+      prove every at in 1..trace.size { has_step(log, trace[at - 1], trace[at]) }
+    }
+
+    spec earlier = halves
+    halves.add(operator, trace, on_left)
+    prove every done in log {
+      if earlier.cover(operator, done) { halves.cover(operator, done) }
+    } by {
+      still_covers(halves, earlier, operator, done)
     }
   }
 
   halves
 }
 
-fn Halves.add_choice(edit self, trace: [Int], on_left: Set<Int>) {
-  claim @cover(:choice, trace) and @includes(old self)
+fn Halves.add(edit self, operator: Operator, trace: [Int], on_left: Set<Int>) {
+  claim @cover(operator, trace) and @includes(old self)
+  claim if keeps_to_sides(trace, operator, on_left) { @sorts(old self, trace, on_left) }
+  claim if operator is :choice | :sequence { @only_adds_steps_of(old self, trace) }
 
+  match operator {
+    :choice => @add_choice(trace, on_left)
+    :sequence => @add_sequence(trace, on_left)
+    :concurrent => @add_concurrent(trace, on_left)
+    :loop => @add_loop(trace, on_left)
+  }
+}
+
+fn Halves.add_choice(edit self, trace: [Int], on_left: Set<Int>) {
+  claim @cover(:choice, trace) and @includes(old self) and @only_adds_steps_of(old self, trace)
+  claim if keeps_to_sides(trace, :choice, on_left) { @sorts(old self, trace, on_left) }
+
+  proof stays_on_its_side(trace, :choice, on_left, 0)
   if trace.first() is some(first) and on_left.has(first) {
-    @left.add(trace)
+    add_trace(edit @left, trace)
   } else {
-    @right.add(trace)
+    add_trace(edit @right, trace)
   }
 }
 
 fn Halves.add_sequence(edit self, trace: [Int], on_left: Set<Int>) {
-  claim @cover(:sequence, trace) and @includes(old self)
+  claim @cover(:sequence, trace) and @includes(old self) and @only_adds_steps_of(old self, trace)
+  claim if keeps_to_sides(trace, :sequence, on_left) { @sorts(old self, trace, on_left) }
 
   at = run_end(trace, 0, activity => on_left.has(activity))
-  @left.add(trace[..at])
-  @right.add(trace[at..])
+  proof stays_on_its_side(trace, :sequence, on_left, at)
+  add_trace(edit @left, trace[..at])
+  add_trace(edit @right, trace[at..])
 }
 
 fn Halves.add_concurrent(edit self, trace: [Int], on_left: Set<Int>) {
-  claim @cover(:concurrent, trace) and @includes(old self)
+  claim @cover(:concurrent, trace) and @includes(old self) and @sorts(old self, trace, on_left)
 
   proof projections_interleave(trace, on_left)
-  @left.add(trace.filter(activity => on_left.has(activity)))
-  @right.add(trace.filter(activity => not on_left.has(activity)))
+  add_trace(edit @left, trace.filter(activity => on_left.has(activity)))
+  add_trace(edit @right, trace.filter(activity => not on_left.has(activity)))
 }
 
 fn Halves.add_loop(edit self, trace: [Int], on_left: Set<Int>) {
-  claim @cover(:loop, trace) and @includes(old self)
+  claim @cover(:loop, trace) and @includes(old self) and @sorts(old self, trace, on_left)
 
   var start: Size = 0
   loop {
     invariant start <= trace.size and @includes(old self) and @cover_up_to(trace, start)
+    invariant @sorts(old self, trace[..start], on_left)
     decreases trace.size - start
 
     end = run_end(trace, start, activity => on_left.has(activity))
     again = run_end(trace, end, activity => not on_left.has(activity))
-    @left.add(trace[start..end])
+    add_trace(edit @left, trace[start..end])
     if end == trace.size {
       proof last_turn(self, trace, start)
       return
     }
 
-    @right.add(trace[end..again])
+    add_trace(edit @right, trace[end..again])
     proof next_turn(self, trace, start, end, again)
     start = again
   }
@@ -115,16 +179,29 @@ fn Halves.add_loop(edit self, trace: [Int], on_left: Set<Int>) {
 // directly followed by one of `firsts`.
 pub fn split_turns(take log: Log, take lasts: Set<Int>, take firsts: Set<Int>) -> Halves {
   claim every trace in old log { result.cover(:loop, trace) }
+  claim every activity: Int {
+    occurs(result.left, activity) == occurs(old log, activity)
+      and not occurs(result.right, activity)
+  }
 
   var halves = Halves {}
-  for trace in log { halves.add_turns(trace, lasts, firsts) }
+  for trace in log {
+    invariant every activity: Int {
+      occurs(halves.left, activity)
+          == (any done in log { not _rest.has(done) and done.has(activity) })
+        and not occurs(halves.right, activity)
+    }
+
+    halves.add_turns(trace, lasts, firsts)
+  }
+
   halves
 }
 
 fn Halves.add_turns(edit self, trace: [Int], lasts: Set<Int>, firsts: Set<Int>) {
-  claim @cover(:loop, trace) and @includes(old self)
+  claim @cover(:loop, trace) and @includes(old self) and @puts_on_left(old self, trace)
 
-  @right.add([])
+  add_trace(edit @right, [])
   var start: Size = 0
   for at in 1..trace.size {
     invariant start <= at
@@ -132,20 +209,41 @@ fn Halves.add_turns(edit self, trace: [Int], lasts: Set<Int>, firsts: Set<Int>) 
       and @includes(old self)
       and @right.has([])
       and @cover_up_to(trace, start)
+    invariant @puts_on_left(old self, trace[..start])
 
     if lasts.has(trace[at - 1]) and firsts.has(trace[at]) {
-      @left.add(trace[start..at])
+      add_trace(edit @left, trace[start..at])
       proof next_turn(self, trace, start, at, at)
       start = at
     }
   }
 
-  @left.add(trace[start..])
+  add_trace(edit @left, trace[start..])
   proof last_turn(self, trace, start)
+}
+
+fn add_trace(edit log: Log, trace: [Int]) {
+  claim every activity: Int {
+    occurs(log, activity) == (occurs(old log, activity) or trace.has(activity))
+  }
+
+  claim every from: Int {
+    every to: Int {
+      has_step(log, from, to) == (has_step(old log, from, to) or is_step(trace, from, to))
+    }
+  }
+
+  log.add(trace)
 }
 
 // Returns the position of the first activity from `start` on that doesn't belong.
 fn run_end(trace: [Int], start: Size, belongs: fn(Int) -> Bool) -> Size {
+  claim if start <= trace.size {
+    start <= result <= trace.size
+      and (every at in start..result { belongs(trace[at]) })
+      and (result == trace.size or not belongs(trace[result]))
+  }
+
   var end = start
   while end < trace.size and belongs(trace[end]) { end += 1 }
   end

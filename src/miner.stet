@@ -2,17 +2,23 @@
 
 part proofs/miner
 
-import ./cuts { Cut }
+import ./cuts { Cut, fits }
 import ./fallbacks { Plan }
 import ./follows { Follows }
-import ./logs { Halves, Log, replays }
+import ./logs { Halves, Log, has_step, is_divided, occurs, replays }
 import ./process { Operator, Process, join, loop_allows, optional_allows_empty }
+
+// Whether the process has each of the log's activities once, and no others.
+pub spec fn has_each_once(process: Process, log: Log) -> Bool {
+  every activity: Int { process.count_of(activity) == Int(occurs(log, activity)) }
+}
 
 // Each log and plan is used up before its parts are mined. A deep tree would otherwise hold a copy
 // of them for every level.
 // allow(may-not-terminate): each split leaves fewer activities, or else shorter traces, in every part.
 pub fn mine(take log: Log) -> Process {
   claim replays(result, old log)
+  claim has_each_once(result, old log)
 
   if log.all(trace => trace.is_empty()) { return :skip }
   if log.swap_remove([]) { return optional(mine(log)) }
@@ -39,7 +45,9 @@ fn plan_for(log: Log) -> Plan {
 
 // Halving the parts keeps the process shallow, and reads each event once for each halving.
 fn mine_parts(take log: Log, operator: Operator, take parts: List<List<Int>>) -> Process {
+  proved require fits(log, operator, parts)
   claim replays(result, old log)
+  claim has_each_once(result, old log)
 
   if parts.size <= 1 {
     drop(parts)
@@ -47,8 +55,44 @@ fn mine_parts(take log: Log, operator: Operator, take parts: List<List<Int>>) ->
   }
 
   second = parts.split_off(parts.size / 2)
-  Halves { left, right } = take logs.split(log, operator, Set.of(parts.flat_map(part => part)))
+  Halves { left, right } = take split_between(log, operator, parts, second)
   join(operator, mine_parts(left, operator, parts), mine_parts(right, operator, second))
+}
+
+fn split_between(
+  take log: Log,
+  operator: Operator,
+  first: [List<Int>],
+  second: [List<Int>],
+) -> Halves {
+  proved require fits(log, operator, first + second)
+  claim every trace in old log { result.cover(operator, trace) }
+  claim fits(result.left, operator, first) and fits(result.right, operator, second)
+  claim every activity: Int {
+    Int(occurs(result.left, activity)) + Int(occurs(result.right, activity))
+      == Int(occurs(old log, activity))
+  }
+
+  on_left = Set.of(first.flat_map(part => part))
+  prove every activity: Int {
+    on_left.has(activity) == any part in first { part.has(activity) }
+  }
+
+  prove every i, part in first { (first + second)[i] == part }
+  prove every j, part in second { (first + second)[first.size + j] == part }
+  prove every activity: Int {
+    (occurs(log, activity) and not on_left.has(activity))
+      == any part in second { part.has(activity) }
+  }
+
+  prove every from: Int {
+    every to: Int {
+      if has_step(log, from, to) { occurs(log, from) and occurs(log, to) }
+    }
+  }
+
+  prove is_divided(log, operator, on_left)
+  logs.split(log, operator, on_left)
 }
 
 fn optional(take process: Process) -> Process {
@@ -60,6 +104,10 @@ fn optional(take process: Process) -> Process {
 fn looped(body: Process, way_back: Process) -> Process {
   claim every trace: List<Int> {
     if join(:loop, body, way_back).allows(trace) { result.allows(trace) }
+  }
+
+  claim every activity: Int {
+    result.count_of(activity) == body.count_of(activity) + way_back.count_of(activity)
   }
 
   if way_back == :skip

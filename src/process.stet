@@ -61,6 +61,15 @@ pub spec fn Process.node_count(self) -> Int {
   if self is :branch(branch) { 1 + branch.left.node_count() + branch.right.node_count() } else { 1 }
 }
 
+// How many of the process's leaves are that activity.
+pub spec fn Process.count_of(self, activity: Int) -> Int {
+  match self {
+    :skip => 0
+    :activity(own) => Int(own == activity)
+    :branch(branch) => branch.left.count_of(activity) + branch.right.count_of(activity)
+  }
+}
+
 pub fn join(operator: Operator, take left: Process, take right: Process) -> Process {
   is_optional = is_optional_pair(operator, left.is_optional(), right.is_optional())
   :branch(Frozen.of(Branch { operator, left, right, is_optional }))

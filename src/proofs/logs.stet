@@ -7,6 +7,11 @@ spec fn Halves.includes(self, earlier: Halves) -> Bool {
     and every trace in earlier.right { @right.has(trace) }
 }
 
+proof fn still_covers(halves: Halves, earlier: Halves, operator: Operator, trace: [Int]) {
+  require halves.includes(earlier), earlier.cover(operator, trace)
+  claim halves.cover(operator, trace)
+}
+
 proof fn projections_interleave(trace: [Int], on_left: Set<Int>) {
   claim interleaves(
     trace,
