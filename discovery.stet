@@ -4,7 +4,7 @@
 pub module
 
 import ./src/alphabet { Alphabet }
-import ./src/logs { Log }
+import ./src/logs { Log, occurs }
 import ./src/miner
 import ./src/process { Process }
 import ./src/run
@@ -16,6 +16,10 @@ pub type Run<Label: Key + Owned> = run.Run<Label>
 
 // A process tree that was discovered from traces.
 pub type Model<Label: Key + Owned> { alphabet: Frozen<Alphabet<Label>>, process: Process }
+  // Each activity is in the process once.
+  claim every number: Int {
+    @process.count_of(number) == Int(0 <= number < @alphabet.labels.size)
+  }
 
 Model is Equal
 
@@ -55,6 +59,11 @@ pub fn discover<Event, Label: Ordered + Key + Copy + Owned>(
   // The model replays every trace that it was given.
   claim every trace in traces { result.allows(trace.map(label_of)) }
 
+  // Its activities are just those that the traces had.
+  claim every label: Label {
+    result.activities().has(label) == any trace in traces { trace.map(label_of).has(label) }
+  }
+
   // Only their variants matter, so neither their order nor their repeats can affect it.
   claim identical(result, model_of(variants_of(traces, label_of)))
 
@@ -63,10 +72,27 @@ pub fn discover<Event, Label: Ordered + Key + Copy + Owned>(
 
 fn model_of<Label: Ordered + Key + Copy + Owned>(variants: [List<Label>]) -> Model<Label> {
   claim every variant in variants { result.allows(variant) }
+  claim every label: Label {
+    result.activities().has(label) == any variant in variants { variant.has(label) }
+  }
 
   alphabet = Alphabet.of(variants)
   var log: Log = Set()
-  for variant in variants { log.add(alphabet.numbers_of(variant)) }
+  for at, variant in variants {
+    invariant every done in variants[..at] { log.has(alphabet.numbered(done)) }
+    invariant every number: Int {
+      occurs(log, number) == any done in variants[..at] { alphabet.numbered(done).has(number) }
+    }
+
+    log.add(alphabet.numbers_of(variant))
+  }
+
+  prove every variant in variants {
+    every label in variant { alphabet.labels.has(label) }
+  }
+
+  prove every number in 0..alphabet.labels.size { occurs(log, number) }
+  prove every number: Int { occurs(log, number) == (0 <= number < alphabet.labels.size) }
   Model { process: miner.mine(log), alphabet: Frozen.of(alphabet) }
 }
 
@@ -77,6 +103,7 @@ pub fn Model.activities(self) -> [Label] { @alphabet.labels }
 pub fn Model.tree<Label: Key + Copy + Owned>(self) -> Tree<Label> {
   // The tree that's shown allows just what the model does.
   claim every activities: List<Label> { result.allows(activities) == @allows(activities) }
+  claim every label: Label { result.count_of(label) == Int(@activities().has(label)) }
 
   tree.tree_of(@process, @alphabet)
 }

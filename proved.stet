@@ -42,6 +42,15 @@ pub fn accepts_what_is_shown(model: Model<Text>, trace: [Event]) -> ProofOnly<Bo
   proof_only(is_accepted == tree.allows(trace.map(activity_of)))
 }
 
+// Each activity of the traces is in the tree exactly once, and no other is in it.
+pub fn shows_each_activity_once(traces: [List<Event>], activity: Text) -> ProofOnly<Bool> {
+  claim result
+
+  tree = discover(traces, activity_of).tree()
+  was_seen = traces.any(trace => trace.any(event => event.activity == activity))
+  proof_only(tree.count_of(activity) == if was_seen { 1 } else { 0 })
+}
+
 // A run offers exactly the activities that it would take.
 pub fn offers_what_it_takes(run: Run<Text>, activity: Text) -> Bool {
   claim result

@@ -11,11 +11,24 @@ Alphabet is Equal
 
 // Numbers the traces' labels in their own order.
 pub fn Alphabet.of<Label: Ordered + Key + Copy + Owned>(traces: [List<Label>]) -> Alphabet<Label> {
-  var seen = Set<Label>()
-  for trace in traces { seen.extend(trace) }
+  claim every label: Label {
+    result.labels.has(label) == any trace in traces { trace.has(label) }
+  }
 
+  var seen = Set<Label>()
+  for at, trace in traces {
+    invariant every label: Label {
+      seen.has(label) == any done in traces[..at] { done.has(label) }
+    }
+
+    seen.extend(trace)
+  }
+
+  in_order = seen.keys().sorted()
   var labels = List<Label>(), numbers = Map<Label, Int>()
-  for label in seen.keys().sorted() {
+  for at, label in in_order {
+    invariant labels == in_order[..at]
+
     numbers[label] = labels.size
     labels.push(label)
   }

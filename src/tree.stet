@@ -66,6 +66,16 @@ spec fn allow_woven<Label: Key + Owned>(children: [Tree<Label>], trace: [Label])
   }
 }
 
+// How many of the tree's leaves have that label.
+pub spec fn Tree.count_of<Label: Key + Owned>(self, label: Label) -> Int {
+  match self {
+    :skip => 0
+    :activity(own) => Int(own == label)
+    :sequence(all) | :choice(all) | :concurrent(all) => all.sum(child => child.count_of(label))
+    :loop(body, way_back) => body.count_of(label) + way_back.count_of(label)
+  }
+}
+
 spec fn Tree.node_count(self) -> Int {
   claim result >= 1
 
@@ -85,6 +95,10 @@ pub fn tree_of<Label: Key + Copy + Owned>(
 ) -> Tree<Label> {
   claim every trace: List<Label> {
     result.allows(trace) == process.allows(alphabet.numbered(trace))
+  }
+
+  claim every label: Label {
+    result.count_of(label) == process.count_of(alphabet.number_of(label))
   }
 
   claim terminates
@@ -117,6 +131,11 @@ fn children_of<Label: Key + Copy + Owned>(
 ) -> List<Tree<Label>> {
   require operator != :loop
   claim stand_for(operator, result, join(operator, left, right), alphabet)
+  claim every label: Label {
+    number = alphabet.number_of(label)
+    result.sum(child => child.count_of(label)) == left.count_of(number) + right.count_of(number)
+  }
+
   decreases (left.node_count() + right.node_count(), 1)
 
   first = children_in(operator, left, alphabet)
@@ -133,6 +152,10 @@ fn children_in<Label: Key + Copy + Owned>(
 ) -> List<Tree<Label>> {
   require operator != :loop
   claim stand_for(operator, result, operand, alphabet)
+  claim every label: Label {
+    result.sum(child => child.count_of(label)) == operand.count_of(alphabet.number_of(label))
+  }
+
   decreases (operand.node_count(), 1)
 
   if operand is :branch(branch) and branch.operator == operator {
