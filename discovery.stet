@@ -64,6 +64,8 @@ pub fn discover<Event, Label: Ordered + Key + Copy + Owned>(
     result.activities().has(label) == any trace in traces { trace.map(label_of).has(label) }
   }
 
+  claim terminates
+
   // Only their variants matter, so neither their order nor their repeats can affect it.
   claim identical(result, model_of(variants_of(traces, label_of)))
 
@@ -122,6 +124,7 @@ pub fn Model.accepts<Label: Key + Owned, Event>(
   label_of: fn(Event) -> Label,
 ) -> Bool {
   claim result == @allows(trace.map(label_of))
+  claim terminates
 
   (case, taken) = @follow(trace.map(label_of))
   taken == trace.size and case.can_finish()
@@ -135,6 +138,7 @@ pub fn Model.check<Label: Key + Copy + Owned, Event>(
 ) -> Verdict<Label> {
   spec activities = trace.map(label_of)
 
+  claim terminates
   claim (result is :fits) == @allows(activities)
   claim every whole: List<Label> {
     if result is :unfinished(rest) and whole == activities + rest { @allows(whole) }

@@ -105,10 +105,18 @@ fn can_begin_and_end(follows: Follows, nodes: [Int]) -> Bool {
 fn interleaved_groups(follows: Follows) -> List<List<Int>> {
   var groups = List<List<Int>>(), unplaced = follows.nodes().reversed()
   while unplaced.pop() is some(seed) {
+    decreases unplaced.size
+
+    spec total = unplaced.size + 1
     var group: List<Int> = [seed], done = 0
     while group.get(done) is some(node) {
+      invariant group.size >= 1 and group.size + unplaced.size == total
+      decreases total - done
+
       var others = List<Int>()
-      for other in unplaced {
+      for at, other in unplaced {
+        invariant group.size >= 1 and group.size + others.size + unplaced.size - at == total
+
         is_both_ways = follows.edges.has((node, other)) and follows.edges.has((other, node))
         if is_both_ways { others.push(other) } else { group.push(other) }
       }

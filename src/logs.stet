@@ -27,6 +27,18 @@ pub spec fn has_step(log: Log, from: Int, to: Int) -> Bool {
   any trace in log { is_step(trace, from, to) }
 }
 
+// The number of events, and of steps between them. Every split makes its halves lighter, which is
+// why mining ends.
+pub spec fn weight(log: Log) -> Int {
+  claim result >= 0
+
+  log.keys().sum(trace => weight_of(trace))
+}
+
+spec fn weight_of(trace: [Int]) -> Int { max(2 * trace.size - 1, 0) }
+
+pub spec fn Halves.weight(self) -> Int { weight(@left) + weight(@right) }
+
 // Whether a trace may step from one part to another. A concurrent node and a loop sort a trace's
 // events one by one, but a sequence only cuts it once, and a choice leaves it whole.
 pub table may_cross(operator: Operator, is_forward: Bool) -> Bool {
@@ -80,30 +92,32 @@ pub fn split(take log: Log, operator: Operator, on_left: Set<Int>) -> Halves {
 
   // The halves of a choice or a sequence have no new steps, so the same cut can divide them again.
   claim if operator is :choice | :sequence { result.only_step_as(old log) }
+  claim result.weight() <= weight(old log)
 
+  traces = log.into_list()
   var halves = Halves {}
-  for trace in log {
-    invariant every done in log { _rest.has(done) or halves.cover(operator, done) }
-    invariant if operator is :choice | :sequence { halves.only_step_as(log) }
-    invariant if is_divided(log, operator, on_left) {
+  for at, trace in traces {
+    invariant every done in traces[..at] { halves.cover(operator, done) }
+    invariant halves.weight() <= traces[..at].sum(done => weight_of(done))
+    invariant if operator is :choice | :sequence { halves.only_step_as(old log) }
+    invariant if is_divided(old log, operator, on_left) {
       every activity: Int {
-        is_done = any done in log { not _rest.has(done) and done.has(activity) }
+        is_done = any done in traces[..at] { done.has(activity) }
         occurs(halves.left, activity) == (is_done and on_left.has(activity))
           and occurs(halves.right, activity) == (is_done and not on_left.has(activity))
       }
     }
 
-    prove if is_divided(log, operator, on_left) { keeps_to_sides(trace, operator, on_left) } by {
-      prove every at in 1..trace.size { has_step(log, trace[at - 1], trace[at]) }
+    prove (old log).has(trace)
+    prove if is_divided(old log, operator, on_left) {
+      keeps_to_sides(trace, operator, on_left)
+    } by {
+      prove every next in 1..trace.size { has_step(old log, trace[next - 1], trace[next]) }
     }
 
     spec earlier = halves
     halves.add(operator, trace, on_left)
-    prove every done in log {
-      if earlier.cover(operator, done) { halves.cover(operator, done) }
-    } by {
-      still_covers(halves, earlier, operator, done)
-    }
+    proof still_covers(halves, earlier, operator, traces[..at])
   }
 
   halves
@@ -113,6 +127,7 @@ fn Halves.add(edit self, operator: Operator, trace: [Int], on_left: Set<Int>) {
   claim @cover(operator, trace) and @includes(old self)
   claim if keeps_to_sides(trace, operator, on_left) { @sorts(old self, trace, on_left) }
   claim if operator is :choice | :sequence { @only_adds_steps_of(old self, trace) }
+  claim @weight() <= (old self).weight() + weight_of(trace)
 
   match operator {
     :choice => @add_choice(trace, on_left)
@@ -125,6 +140,7 @@ fn Halves.add(edit self, operator: Operator, trace: [Int], on_left: Set<Int>) {
 fn Halves.add_choice(edit self, trace: [Int], on_left: Set<Int>) {
   claim @cover(:choice, trace) and @includes(old self) and @only_adds_steps_of(old self, trace)
   claim if keeps_to_sides(trace, :choice, on_left) { @sorts(old self, trace, on_left) }
+  claim @weight() <= (old self).weight() + weight_of(trace)
 
   proof stays_on_its_side(trace, :choice, on_left, 0)
   if trace.first() is some(first) and on_left.has(first) {
@@ -137,6 +153,7 @@ fn Halves.add_choice(edit self, trace: [Int], on_left: Set<Int>) {
 fn Halves.add_sequence(edit self, trace: [Int], on_left: Set<Int>) {
   claim @cover(:sequence, trace) and @includes(old self) and @only_adds_steps_of(old self, trace)
   claim if keeps_to_sides(trace, :sequence, on_left) { @sorts(old self, trace, on_left) }
+  claim @weight() <= (old self).weight() + weight_of(trace)
 
   at = run_end(trace, 0, activity => on_left.has(activity))
   proof stays_on_its_side(trace, :sequence, on_left, at)
@@ -146,6 +163,7 @@ fn Halves.add_sequence(edit self, trace: [Int], on_left: Set<Int>) {
 
 fn Halves.add_concurrent(edit self, trace: [Int], on_left: Set<Int>) {
   claim @cover(:concurrent, trace) and @includes(old self) and @sorts(old self, trace, on_left)
+  claim @weight() <= (old self).weight() + weight_of(trace)
 
   proof projections_interleave(trace, on_left)
   add_trace(edit @left, trace.filter(activity => on_left.has(activity)))
@@ -154,11 +172,13 @@ fn Halves.add_concurrent(edit self, trace: [Int], on_left: Set<Int>) {
 
 fn Halves.add_loop(edit self, trace: [Int], on_left: Set<Int>) {
   claim @cover(:loop, trace) and @includes(old self) and @sorts(old self, trace, on_left)
+  claim @weight() <= (old self).weight() + weight_of(trace)
 
   var start: Size = 0
   loop {
     invariant start <= trace.size and @includes(old self) and @cover_up_to(trace, start)
     invariant @sorts(old self, trace[..start], on_left)
+    invariant @weight() <= (old self).weight() + weight_of(trace[..start])
     decreases trace.size - start
 
     end = run_end(trace, start, activity => on_left.has(activity))
@@ -175,6 +195,11 @@ fn Halves.add_loop(edit self, trace: [Int], on_left: Set<Int>) {
   }
 }
 
+// Whether a new turn begins somewhere in the trace.
+pub spec fn has_turns(trace: [Int], lasts: Set<Int>, firsts: Set<Int>) -> Bool {
+  any at in 1..trace.size { lasts.has(trace[at - 1]) and firsts.has(trace[at]) }
+}
+
 // Splits a log for a loop whose way back is silent. A new turn begins wherever one of `lasts` is
 // directly followed by one of `firsts`.
 pub fn split_turns(take log: Log, take lasts: Set<Int>, take firsts: Set<Int>) -> Halves {
@@ -184,15 +209,24 @@ pub fn split_turns(take log: Log, take lasts: Set<Int>, take firsts: Set<Int>) -
       and not occurs(result.right, activity)
   }
 
+  claim if any trace in old log { has_turns(trace, old lasts, old firsts) } {
+    result.weight() < weight(old log)
+  }
+
+  traces = log.into_list()
   var halves = Halves {}
-  for trace in log {
+  for at, trace in traces {
+    invariant every done in traces[..at] { halves.cover(:loop, done) }
+    invariant halves.weight() + traces[..at].count(done => has_turns(done, lasts, firsts))
+      <= traces[..at].sum(done => weight_of(done))
     invariant every activity: Int {
-      occurs(halves.left, activity)
-          == (any done in log { not _rest.has(done) and done.has(activity) })
+      occurs(halves.left, activity) == (any done in traces[..at] { done.has(activity) })
         and not occurs(halves.right, activity)
     }
 
+    spec earlier = halves
     halves.add_turns(trace, lasts, firsts)
+    proof still_covers(halves, earlier, :loop, traces[..at])
   }
 
   halves
@@ -200,6 +234,7 @@ pub fn split_turns(take log: Log, take lasts: Set<Int>, take firsts: Set<Int>) -
 
 fn Halves.add_turns(edit self, trace: [Int], lasts: Set<Int>, firsts: Set<Int>) {
   claim @cover(:loop, trace) and @includes(old self) and @puts_on_left(old self, trace)
+  claim @weight() <= (old self).weight() + weight_of(trace) - Int(has_turns(trace, lasts, firsts))
 
   add_trace(edit @right, [])
   var start: Size = 0
@@ -210,6 +245,11 @@ fn Halves.add_turns(edit self, trace: [Int], lasts: Set<Int>, firsts: Set<Int>) 
       and @right.has([])
       and @cover_up_to(trace, start)
     invariant @puts_on_left(old self, trace[..start])
+    invariant @weight() <= (old self).weight() + weight_of(trace[..start])
+    invariant start == 0 or start < min(at, trace.size)
+    invariant start > 0 or every done in 1..min(at, trace.size) {
+      not (lasts.has(trace[done - 1]) and firsts.has(trace[done]))
+    }
 
     if lasts.has(trace[at - 1]) and firsts.has(trace[at]) {
       add_trace(edit @left, trace[start..at])
@@ -232,6 +272,8 @@ fn add_trace(edit log: Log, trace: [Int]) {
       has_step(log, from, to) == (has_step(old log, from, to) or is_step(trace, from, to))
     }
   }
+
+  claim weight(log) <= weight(old log) + weight_of(trace)
 
   log.add(trace)
 }

@@ -5,7 +5,7 @@ part proofs/miner
 import ./cuts { Cut, fits }
 import ./fallbacks { Plan }
 import ./follows { Follows }
-import ./logs { Halves, Log, has_step, is_divided, occurs, replays }
+import ./logs { Halves, Log, has_step, is_divided, occurs, replays, weight }
 import ./process { Operator, Process, join, loop_allows, optional_allows_empty }
 
 // Whether the process has each of the log's activities once, and no others.
@@ -15,10 +15,12 @@ pub spec fn has_each_once(process: Process, log: Log) -> Bool {
 
 // Each log and plan is used up before its parts are mined. A deep tree would otherwise hold a copy
 // of them for every level.
-// allow(may-not-terminate): each split leaves fewer activities, or else shorter traces, in every part.
+// allow(deep-input): it goes as deep as the tree that it makes, and the spec sets no limit on that.
 pub fn mine(take log: Log) -> Process {
   claim replays(result, old log)
   claim has_each_once(result, old log)
+  claim terminates
+  decreases (weight(log), if log.has([]) { 2 } else { 1 })
 
   if log.all(trace => trace.is_empty()) { return :skip }
   if log.swap_remove([]) { return optional(mine(log)) }
@@ -30,6 +32,7 @@ pub fn mine(take log: Log) -> Process {
       mine_parts(log, operator, parts)
     }
     :repeat(turns) => {
+      prove any trace in log { logs.has_turns(trace, turns.lasts, turns.firsts) }
       Halves { left, right } = take logs.split_turns(log, take turns.lasts, take turns.firsts)
       looped(mine(left), mine(right))
     }
@@ -48,6 +51,7 @@ fn mine_parts(take log: Log, operator: Operator, take parts: List<List<Int>>) ->
   proved require fits(log, operator, parts)
   claim replays(result, old log)
   claim has_each_once(result, old log)
+  decreases (weight(log), if parts.size <= 1 { 3 } else { 0 })
 
   if parts.size <= 1 {
     drop(parts)
@@ -68,6 +72,14 @@ fn split_between(
   proved require fits(log, operator, first + second)
   claim every trace in old log { result.cover(operator, trace) }
   claim fits(result.left, operator, first) and fits(result.right, operator, second)
+  claim if first.size > 0 and second.size > 0 {
+    weight(result.left) < weight(old log) and weight(result.right) < weight(old log)
+  } by {
+    prove occurs(result.left, first[0][0]) and occurs(result.right, second[0][0])
+    logs.events_have_weight(result.left)
+    logs.events_have_weight(result.right)
+  }
+
   claim every activity: Int {
     Int(occurs(result.left, activity)) + Int(occurs(result.right, activity))
       == Int(occurs(old log, activity))

@@ -84,6 +84,8 @@ fn divides_skips(follows: Follows, stages: [List<Int>]) -> List<Bool> {
   from_behind = nearest_takeoffs(count, jumps.map(((from, to)) => (last - to, last - from)))
   var block_end = List.filled_by(count, stage => stage + 1)
   for stage in 0..count {
+    invariant every at, end in block_end { end > at }
+
     if takeoffs[stage] is some(takeoff) and from_behind[last - stage] is some(mirrored) {
       block_end[takeoff + 1] = max(block_end[takeoff + 1], last - mirrored)
     }
@@ -92,11 +94,15 @@ fn divides_skips(follows: Follows, stages: [List<Int>]) -> List<Bool> {
   // Blocks that overlap aren't joined, since together they might be everything. The later one keeps
   // what's left of it.
   for stage in 1..count {
+    invariant every at, end in block_end { end > at }
+
     block_end[stage] = max(block_end[stage], block_end[stage - 1])
   }
 
   var is_divided = List.filled(count, false), stage = 0
   while stage < count {
+    decreases count - stage
+
     is_divided[stage] = true
     stage = block_end[stage]
   }

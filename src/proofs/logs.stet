@@ -7,9 +7,9 @@ spec fn Halves.includes(self, earlier: Halves) -> Bool {
     and every trace in earlier.right { @right.has(trace) }
 }
 
-proof fn still_covers(halves: Halves, earlier: Halves, operator: Operator, trace: [Int]) {
-  require halves.includes(earlier), earlier.cover(operator, trace)
-  claim halves.cover(operator, trace)
+proof fn still_covers(halves: Halves, earlier: Halves, operator: Operator, traces: [List<Int>]) {
+  require halves.includes(earlier), every trace in traces { earlier.cover(operator, trace) }
+  claim every trace in traces { halves.cover(operator, trace) }
 }
 
 proof fn projections_interleave(trace: [Int], on_left: Set<Int>) {
@@ -44,4 +44,10 @@ proof fn next_turn(halves: Halves, trace: [Int], start: Int, end: Int, again: In
 proof fn last_turn(halves: Halves, trace: [Int], start: Int) {
   require halves.cover_up_to(trace, start), halves.left.has(trace[start..])
   claim halves.cover(:loop, trace)
+}
+
+pub proof fn events_have_weight(log: Log) {
+  claim every activity: Int {
+    if occurs(log, activity) { weight(log) > 0 }
+  }
 }
