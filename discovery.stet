@@ -106,6 +106,7 @@ pub fn Model.tree<Label: Key + Copy + Owned>(self) -> Tree<Label> {
   // The tree that's shown allows just what the model does.
   claim every activities: List<Label> { result.allows(activities) == @allows(activities) }
   claim every label: Label { result.count_of(label) == Int(@activities().has(label)) }
+  claim never panics except ["deep recursion"]
 
   tree.tree_of(@process, @alphabet)
 }
@@ -125,6 +126,7 @@ pub fn Model.accepts<Label: Key + Owned, Event>(
 ) -> Bool {
   claim result == @allows(trace.map(label_of))
   claim terminates
+  claim never panics except ["deep recursion", "deep values"]
 
   (case, taken) = @follow(trace.map(label_of))
   taken == trace.size and case.can_finish()
@@ -139,6 +141,7 @@ pub fn Model.check<Label: Key + Copy + Owned, Event>(
   spec activities = trace.map(label_of)
 
   claim terminates
+  claim never panics except ["deep recursion", "deep values"]
   claim (result is :fits) == @allows(activities)
   claim every whole: List<Label> {
     if result is :unfinished(rest) and whole == activities + rest { @allows(whole) }

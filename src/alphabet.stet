@@ -1,5 +1,7 @@
 // Numbers a log's activities, so that mining and replay needn't copy or compare labels.
 
+import ./process { Process }
+
 // The number of a label that isn't in the alphabet. No process has such an activity.
 const unknown = -1
 
@@ -52,8 +54,17 @@ pub fn Alphabet.numbers_of(self, trace: [Label]) -> List<Int> {
   trace.map(label => @number_of(label))
 }
 
+// Whether each of the process's activities has a label.
+pub spec fn Alphabet.names_all(self, process: Process) -> Bool {
+  every number: Int {
+    if process.has(number) { 0 <= number < @labels.size }
+  }
+}
+
 pub fn Alphabet.labels_of<Label: Key + Copy + Owned>(self, numbers: [Int]) -> List<Label> {
+  proved require every number in numbers { 0 <= number < @labels.size }
   claim @numbered(result) == numbers
+  claim every label: Label { result.has(label) == numbers.has(@number_of(label)) }
 
   numbers.map(number => @labels[number])
 }

@@ -63,12 +63,16 @@ pub spec fn Process.node_count(self) -> Int {
 
 // How many of the process's leaves are that activity.
 pub spec fn Process.count_of(self, activity: Int) -> Int {
+  claim result >= 0
+
   match self {
     :skip => 0
     :activity(own) => Int(own == activity)
     :branch(branch) => branch.left.count_of(activity) + branch.right.count_of(activity)
   }
 }
+
+pub spec fn Process.has(self, activity: Int) -> Bool { @count_of(activity) > 0 }
 
 pub fn join(operator: Operator, take left: Process, take right: Process) -> Process {
   is_optional = is_optional_pair(operator, left.is_optional(), right.is_optional())
@@ -102,6 +106,7 @@ pub proof fn optional_allows_empty(process: Process) {
 // Returns one of the shortest complete runs. Every process has one, which is why none can deadlock.
 pub fn Process.shortest_run(self) -> List<Int> {
   claim @allows(result)
+  claim every activity in result { @has(activity) }
   claim every trace: List<Int> {
     if @allows(trace) { result.size <= trace.size }
   }

@@ -6,6 +6,7 @@ import ./stepping
 
 // A case that's under way. A copy goes on by itself, and costs little.
 pub type Run<Label: Key + Owned> { alphabet: Frozen<Alphabet<Label>>, rest: Process }
+  claim @alphabet.names_all(@rest)
 
 // Whether a list of activities would take the run from where it is to a proper finish.
 pub spec fn Run.allows(self, activities: [Label]) -> Bool {
@@ -16,6 +17,8 @@ pub fn start<Label: Key + Owned>(
   take alphabet: Frozen<Alphabet<Label>>,
   take process: Process,
 ) -> Run<Label> {
+  proved require alphabet.names_all(process)
+
   Run { alphabet, rest: process }
 }
 
@@ -28,6 +31,7 @@ pub fn Run.step(edit self, activity: Label) -> Bool {
   }
 
   claim result or identical(self, old self)
+  claim never panics except ["deep recursion", "deep values"]
 
   @rest = stepping.after(@rest, @alphabet.number_of(activity)) else return false
   true
@@ -54,10 +58,13 @@ pub fn Run.next_activities<Label: Key + Copy + Owned>(self) -> List<Label> {
     prove @alphabet.numbered(activities)[0] == @alphabet.number_of(activities[0])
   }
 
+  claim never panics except ["deep recursion"]
+
   var numbers = List<Int>()
   stepping.add_first_activities(@rest, edit numbers)
   numbers.sort()
   numbers.dedup()
+  prove every number: Int { numbers.has(number) == stepping.can_begin(@rest, number) }
   @alphabet.labels_of(numbers)
 }
 
@@ -67,6 +74,8 @@ pub fn Run.completion<Label: Key + Copy + Owned>(self) -> List<Label> {
   claim every activities: List<Label> {
     if @allows(activities) { result.size <= activities.size }
   }
+
+  claim never panics except ["deep recursion"]
 
   @alphabet.labels_of(@rest.shortest_run())
 }

@@ -20,10 +20,18 @@ pub spec fn is_rest(process: Process, activity: Int, rest: Process?) -> Bool {
   }
 }
 
+// Whether each activity of `made` is in one of the other two.
+pub spec fn has_no_others(made: Process, first: Process, second: Process) -> Bool {
+  every activity: Int {
+    if made.has(activity) { first.has(activity) or second.has(activity) }
+  }
+}
+
 // Returns what remains of a process after an activity, or none if it can't begin with that.
 pub fn after(process: Process, activity: Int) -> Process? {
   claim is_rest(process, activity, result)
   claim (result is not none) == can_begin(process, activity)
+  claim if result is some(rest) { has_no_others(rest, process, :skip) }
 
   branch = match process {
     :skip => return none
@@ -58,6 +66,8 @@ fn is_right_open(branch: Branch) -> Bool {
 }
 
 pub spec fn can_begin(process: Process, activity: Int) -> Bool {
+  claim if result { process.has(activity) }
+
   match process {
     :skip => false
     :activity(own) => own == activity
@@ -112,7 +122,7 @@ spec fn is_union(both: Process, first: Process, second: Process) -> Bool {
 // Without merging them, their number could double with each event.
 // allow(deep-input): it only goes as deep as the process, whose depth follows the mined tree's.
 fn union(known: Process, more: Process) -> Process {
-  claim is_union(result, known, more)
+  claim is_union(result, known, more) and has_no_others(result, known, more)
   claim terminates
   decreases (more.node_count(), 1, 0)
 
@@ -125,7 +135,10 @@ fn union(known: Process, more: Process) -> Process {
 
 // Folds `more` into an alternative of `known` that differs from it in one operand at most.
 fn merged(known: Process, more: Process) -> Process? {
-  claim if result is some(both) { is_union(both, known, more) }
+  claim if result is some(both) {
+    is_union(both, known, more) and has_no_others(both, known, more)
+  }
+
   decreases (more.node_count(), 0, known.node_count())
 
   if known == more { return known }
