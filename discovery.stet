@@ -81,7 +81,6 @@ fn model_of<Label: Ordered + Key + Copy + Owned>(variants: [List<Label>]) -> Mod
   alphabet = Alphabet.of(variants)
   var log: Log = Set()
   for at, variant in variants {
-    invariant every done in variants[..at] { log.has(alphabet.numbered(done)) }
     invariant every number: Int {
       occurs(log, number) == any done in variants[..at] { alphabet.numbered(done).has(number) }
     }

@@ -110,7 +110,6 @@ fn interleaved_groups(follows: Follows) -> List<List<Int>> {
     spec total = unplaced.size + 1
     var group: List<Int> = [seed], done = 0
     while group.get(done) is some(node) {
-      invariant group.size >= 1 and group.size + unplaced.size == total
       decreases total - done
 
       var others = List<Int>()

@@ -91,16 +91,9 @@ fn split_between(
   }
 
   prove every i, part in first { (first + second)[i] == part }
-  prove every j, part in second { (first + second)[first.size + j] == part }
   prove every activity: Int {
     (occurs(log, activity) and not on_left.has(activity))
       == any part in second { part.has(activity) }
-  }
-
-  prove every from: Int {
-    every to: Int {
-      if has_step(log, from, to) { occurs(log, from) and occurs(log, to) }
-    }
   }
 
   prove is_divided(log, operator, on_left)

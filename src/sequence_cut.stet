@@ -84,8 +84,6 @@ fn divides_skips(follows: Follows, stages: [List<Int>]) -> List<Bool> {
   from_behind = nearest_takeoffs(count, jumps.map(((from, to)) => (last - to, last - from)))
   var block_end = List.filled_by(count, stage => stage + 1)
   for stage in 0..count {
-    invariant every at, end in block_end { end > at }
-
     if takeoffs[stage] is some(takeoff) and from_behind[last - stage] is some(mirrored) {
       block_end[takeoff + 1] = max(block_end[takeoff + 1], last - mirrored)
     }
