@@ -37,7 +37,7 @@ test "a larger tree is rediscovered, with its skips and silent loops" (seed: u64
   var rng = random.new(seed)
   tree = tree_with_skips(samples.labels(6 + rng.below(11), edit rng), edit rng)
   found = discover(telling_runs(tree), label => label).tree()
-  expect "{tidied(found)}" == "{tidied(tree)}"
+  expect tidied(found) == tidied(tree)
 }
 
 // A tree that a log can tell from any other: no node can be skipped just because its parts can, and
