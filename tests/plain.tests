@@ -63,44 +63,66 @@ fn weave(edit runs: Runs, done: [Int], first: [Int], second: [Int]) {
 }
 
 // Whether the trace is a complete run of the tree, which mustn't have a label twice.
-pub fn is_run(tree: Tree<Int>, trace: [Int]) -> Bool { matches(tree, trace, false) }
+pub fn is_run(tree: Tree<Int>, trace: [Int]) -> Bool {
+  var matcher = Matcher {}
+  matcher.matches(tree, trace, false)
+}
 
 // Whether some run of the tree begins with the trace.
-pub fn is_start_of_run(tree: Tree<Int>, trace: [Int]) -> Bool { matches(tree, trace, true) }
+pub fn is_start_of_run(tree: Tree<Int>, trace: [Int]) -> Bool {
+  var matcher = Matcher {}
+  matcher.matches(tree, trace, true)
+}
 
-fn matches(tree: Tree<Int>, trace: [Int], may_go_on: Bool) -> Bool {
+// A loop tries every piece of a trace, so nested ones would take ages if no answers were kept.
+type Matcher { loop_answers: Map<(Tree<Int>, List<Int>, Bool), Bool> = Map() }
+
+fn Matcher.matches(edit self, tree: Tree<Int>, trace: [Int], may_go_on: Bool) -> Bool {
   if own_events(tree, trace).size < trace.size { return false }
   match tree {
     :skip => true
     :activity(_) => trace.size == 1 or (trace.is_empty() and may_go_on)
-    :choice(children) => children.any(child => matches(child, trace, may_go_on))
+    :choice(children) => children.any(child => @matches(child, trace, may_go_on))
     :concurrent(children) =>
-      children.all(child => matches(child, own_events(child, trace), may_go_on))
+      children.all(child => @matches(child, own_events(child, trace), may_go_on))
     :sequence(children) => {
       var at = 0
       for child in children {
         end = at + own_events(child, trace).size
-        if not matches(child, trace[at..end], may_go_on and end == trace.size) { return false }
+        if not @matches(child, trace[at..end], may_go_on and end == trace.size) { return false }
         at = end
       }
 
       true
     }
     :loop(body, way_back) => {
-      var starts = Set.of([0]), ends = Set<Int>()
-      for at in 0..=trace.size {
-        // An empty turn may lead to the way back, and an empty way back to a turn.
-        for _ in 0..2 {
-          if starts.any(from => is_run(body, trace[from..at])) { ends.add(at) }
-          if ends.any(from => is_run(way_back, trace[from..at])) { starts.add(at) }
-        }
-      }
-
-      if not may_go_on { return ends.has(trace.size) }
-      starts.any(from => is_start_of_run(body, trace[from..]))
-        or ends.any(from => is_start_of_run(way_back, trace[from..]))
+      question = (copy tree, copy trace, may_go_on)
+      answer = @loop_answers.get(question) else @loop_matches(body, way_back, trace, may_go_on)
+      @loop_answers[question] = answer
+      answer
     }
   }
+}
+
+fn Matcher.loop_matches(
+  edit self,
+  body: Tree<Int>,
+  way_back: Tree<Int>,
+  trace: [Int],
+  may_go_on: Bool,
+) -> Bool {
+  var starts = Set.of([0]), ends = Set<Int>()
+  for at in 0..=trace.size {
+    if starts.any(from => @matches(body, trace[from..at], false)) { ends.add(at) }
+    if ends.any(from => @matches(way_back, trace[from..at], false)) { starts.add(at) }
+
+    // A turn that begins here may be empty.
+    if starts.has(at) and @matches(body, [], false) { ends.add(at) }
+  }
+
+  if not may_go_on { return ends.has(trace.size) }
+  starts.any(from => @matches(body, trace[from..], true))
+    or ends.any(from => @matches(way_back, trace[from..], true))
 }
 
 fn own_events(tree: Tree<Int>, trace: [Int]) -> List<Int> {
