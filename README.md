@@ -62,21 +62,38 @@ bench/main.stet has these logs.
 ## What's proved
 - The model replays every trace that it was given, including empty ones.
 - It can't deadlock. After any steps that a `Run` took, its `completion()` makes a trace that the
-  model accepts.
+  model accepts, and no completion is shorter.
 - Shuffling or repeating the traces gives the same model.
-- Replay is exact. `accepts`, `:fits` and a `Run` agree with the definition of the four operators in
-  src/process.stet, and `next_activities()` has just the activities that `step` would take.
-- The ending that `:unfinished` gives does finish the trace, and nothing can finish a trace that
-  `:deviates`.
+- A trace is accepted exactly when the `Tree` from `tree()` allows it, as `Tree.allows` in
+  src/tree.stet defines that. `accepts`, `:fits` and a `Run` all agree on it, and
+  `next_activities()` has just the activities that `step` would take.
+- Each activity of the traces is in the tree exactly once, and no other is in it.
+- `:unfinished` gives an ending that finishes the trace, and no ending is shorter.
+- `:deviates` is at the first wrong event: an accepted trace begins with the events before it, and
+  none goes on with that one. It expects just the activities that an accepted trace could have there.
+- `discover`, `tree()`, `accepts` and `check` come to an end, on any log or trace.
+- `tree()`, `accepts`, `check` and a `Run`'s methods don't panic, unless a very deep tree uses up the
+  stack.
 
-The proofs are checked for Text labels (proved.stet), and are about calls that return.
+Where the proofs stop:
+- They're checked for Text labels (proved.stet), and a `label_of` that reads a field. Yours has to
+  return too.
+- What they say of a result is about calls that return. For `discover`, an end could be a panic.
+- They don't cover time, or running out of memory.
+- The search for a choice, a sequence, concurrent branches or a loop isn't proved. What it proposes
+  is checked on every call, by proved code. A split that would put an activity in two parts, lose
+  one or make no progress is dropped, and the miner goes on to the next kind.
 
 ## What's only tested
-- That calls do return, with no panic, and how long they take.
-- That `tree()` means the same as the model that replay uses, which has numbers for its labels and two
-  children for each operator. Tests compare replay with a plain listing of the tree's runs.
-- That each activity is in the tree exactly once, and how the tree prints.
-- That a completion is a shortest one, and that a deviation has the first wrong event and the right
-  expected activities.
-- That the tree is a good one. Random trees are rediscovered from their runs, and small logs are
-  compared with the trees that they should give.
+- That `discover` doesn't panic. It recurses as deep as the tree goes. By hand, a tree 16,000 deep
+  was mined, printed and replayed.
+- That the tree is a good one. Random trees of up to 16 activities, with skips and loops, are
+  rediscovered from their runs. Splits are compared with their textbook definitions on up to nine
+  activities, and the fallbacks are tried on examples.
+- How a tree prints, and that it has no needless nodes.
+- That lists of activities are in order and have no repeats.
+- That labels other than Text work. With Ints, verdicts are compared with two plain readings of the
+  tree, on models of up to 30 activities.
+- That mining a deep tree takes little memory (test/memory.stet).
+- That a run's state stays small. On 100 models mined from noisy logs, it's within ten times the size
+  of the model. No bound is known for every model.
