@@ -72,21 +72,21 @@ bench/main.stet has these logs.
 - `:deviates` is at the first wrong event: an accepted trace begins with the events before it, and
   none goes on with that one. It expects just the activities that an accepted trace could have there.
 - `discover`, `tree()`, `accepts` and `check` come to an end, on any log or trace.
-- `tree()`, `accepts`, `check` and a `Run`'s methods don't panic, unless a very deep tree uses up the
-  stack.
+- `accepts`, `check` and a `Run`'s methods don't panic, unless a very deep tree uses up the stack.
 
 Where the proofs stop:
 - They're checked for Text labels (proved.stet), and a `label_of` that reads a field. Yours has to
   return too.
-- What they say of a result is about calls that return. For `discover`, an end could be a panic.
+- What they say of a result is about calls that return. For `discover` and `tree()`, an end could be
+  a panic.
 - They don't cover time, or running out of memory.
 - The search for a choice, a sequence, concurrent branches or a loop isn't proved. What it proposes
   is checked on every call, by proved code. A split that would put an activity in two parts, lose
   one or make no progress is dropped, and the miner goes on to the next kind.
 
 ## What's only tested
-- That `discover` doesn't panic. It recurses as deep as the tree goes. By hand, a tree 16,000 deep
-  was mined, printed and replayed.
+- That `discover` and `tree()` don't panic. They recurse as deep as the tree goes. By hand, a tree
+  16,000 deep was mined, printed and replayed.
 - That the tree is a good one. Random trees of up to 16 activities, with skips and loops, are
   rediscovered from their runs. Splits are compared with their textbook definitions on up to nine
   activities, and the fallbacks are tried on examples.

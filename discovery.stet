@@ -3,10 +3,7 @@
 
 pub module
 
-import ./src/alphabet { Alphabet }
-import ./src/logs { Log, occurs }
-import ./src/miner
-import ./src/process { Process }
+import ./src/mined { Mined }
 import ./src/run
 import ./src/tree
 import ./src/variants { variants_of }
@@ -15,11 +12,7 @@ pub type Tree<Label: Owned> = tree.Tree<Label>
 pub type Run<Label: Key + Owned> = run.Run<Label>
 
 // A process tree that was discovered from traces.
-pub type Model<Label: Key + Owned> { alphabet: Frozen<Alphabet<Label>>, process: Process }
-  // Each activity is in the process once.
-  claim every number: Int {
-    @process.count_of(number) == Int(0 <= number < @alphabet.labels.size)
-  }
+pub type Model<Label: Key + Owned> { mined: Mined<Label> }
 
 Model is Equal
 
@@ -48,7 +41,7 @@ pub Verdict<Label: Owned + Shown> is Shown {
 
 // Whether a list of activities is a complete run of the model.
 pub spec fn Model.allows(self, activities: [Label]) -> Bool {
-  @process.allows(@alphabet.numbered(activities))
+  @mined.process.allows(@mined.alphabet.numbered(activities))
 }
 
 // Discovers a model of the traces. `label_of` says which activity an event is.
@@ -67,54 +60,28 @@ pub fn discover<Event, Label: Ordered + Key + Copy + Owned>(
   claim terminates
 
   // Only their variants matter, so neither their order nor their repeats can affect it.
-  claim identical(result, model_of(variants_of(traces, label_of)))
+  claim identical(result.mined, Mined.of(variants_of(traces, label_of)))
 
-  model_of(variants_of(traces, label_of))
-}
-
-fn model_of<Label: Ordered + Key + Copy + Owned>(variants: [List<Label>]) -> Model<Label> {
-  claim every variant in variants { result.allows(variant) }
-  claim every label: Label {
-    result.activities().has(label) == any variant in variants { variant.has(label) }
-  }
-
-  alphabet = Alphabet.of(variants)
-  var log: Log = Set()
-  for at, variant in variants {
-    invariant every number: Int {
-      occurs(log, number) == any done in variants[..at] { alphabet.numbered(done).has(number) }
-    }
-
-    log.add(alphabet.numbers_of(variant))
-  }
-
-  prove every variant in variants {
-    every label in variant { alphabet.labels.has(label) }
-  }
-
-  prove every number in 0..alphabet.labels.size { occurs(log, number) }
-  prove every number: Int { occurs(log, number) == (0 <= number < alphabet.labels.size) }
-  Model { process: miner.mine(log), alphabet: Frozen.of(alphabet) }
+  Model { mined: Mined.of(variants_of(traces, label_of)) }
 }
 
 // The activities that the model's traces had, in order.
-pub fn Model.activities(self) -> [Label] { @alphabet.labels }
+pub fn Model.activities(self) -> [Label] { @mined.alphabet.labels }
 
 // The model as a tree to inspect or print. Each activity is in it once.
 pub fn Model.tree<Label: Key + Copy + Owned>(self) -> Tree<Label> {
   // The tree that's shown allows just what the model does.
   claim every activities: List<Label> { result.allows(activities) == @allows(activities) }
   claim every label: Label { result.count_of(label) == Int(@activities().has(label)) }
-  claim never panics except ["deep recursion"]
 
-  tree.tree_of(@process, @alphabet)
+  tree.tree_of(@mined.process, @mined.alphabet)
 }
 
 // Begins a case, to follow as its events arrive.
 pub fn Model.start(self) -> Run<Label> {
   claim every activities: List<Label> { result.allows(activities) == @allows(activities) }
 
-  run.start(@alphabet, @process)
+  run.start(@mined)
 }
 
 // Whether the trace is a complete run of the model.

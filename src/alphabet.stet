@@ -62,7 +62,6 @@ pub spec fn Alphabet.names_all(self, process: Process) -> Bool {
 }
 
 pub fn Alphabet.labels_of<Label: Key + Copy + Owned>(self, numbers: [Int]) -> List<Label> {
-  proved require every number in numbers { 0 <= number < @labels.size }
   claim @numbered(result) == numbers
   claim every label: Label { result.has(label) == numbers.has(@number_of(label)) }
 

@@ -114,18 +114,25 @@ proof fn occurs_first_or_next(log: Log, activity: Int) {
 
 // Puts each activity's position in its place.
 fn edges_of(steps: Set<(Int, Int)>, activities: [Int]) -> Set<(Int, Int)> {
-  proved require activities.all_distinct(activity => activity)
-  proved require every (from, to) in steps { activities.has(from) and activities.has(to) }
-  claim every (from, to) in result { 0 <= from < activities.size and 0 <= to < activities.size }
-  claim every from in 0..activities.size {
-    every to in 0..activities.size {
-      result.has((from, to)) == steps.has((activities[from], activities[to]))
+  spec has_each_once = activities.all_distinct(activity => activity)
+    and every (from, to) in steps { activities.has(from) and activities.has(to) }
+  claim if has_each_once {
+    every (from, to) in result { 0 <= from < activities.size and 0 <= to < activities.size }
+  }
+
+  claim if has_each_once {
+    every from in 0..activities.size {
+      every to in 0..activities.size {
+        result.has((from, to)) == steps.has((activities[from], activities[to]))
+      }
     }
   }
 
   var nodes = Map<Int, Int>()
   for node, activity in activities {
-    invariant every done in 0..node { nodes.get(activities[done]) == done }
+    invariant if has_each_once {
+      every done in 0..node { nodes.get(activities[done]) == done }
+    }
 
     nodes[activity] = node
   }

@@ -29,7 +29,7 @@ pub fn mine(take log: Log) -> Process {
   match take plan_for(log) {
     :cut(cut) => {
       Cut { operator, parts } = take cut
-      mine_parts(log, operator, parts)
+      mine_parts(Divided { log, operator, parts })
     }
     :repeat(turns) => {
       prove any trace in log { logs.has_turns(trace, turns.lasts, turns.firsts) }
@@ -46,44 +46,49 @@ fn plan_for(log: Log) -> Plan {
   if cuts.find(follows) is some(cut) { :cut(cut) } else { fallbacks.choose(log, follows) }
 }
 
+// A log, and the parts that it's still to be split into.
+type Divided { log: Log, operator: Operator, parts: List<List<Int>> }
+  claim fits(@log, @operator, @parts)
+
 // Halving the parts keeps the process shallow, and reads each event once for each halving.
-fn mine_parts(take log: Log, operator: Operator, take parts: List<List<Int>>) -> Process {
-  proved require fits(log, operator, parts)
-  claim replays(result, old log)
-  claim has_each_once(result, old log)
-  decreases (weight(log), if parts.size <= 1 { 3 } else { 0 })
+fn mine_parts(take divided: Divided) -> Process {
+  claim replays(result, (old divided).log)
+  claim has_each_once(result, (old divided).log)
+  decreases (weight(divided.log), if divided.parts.size <= 1 { 3 } else { 0 })
 
-  if parts.size <= 1 {
-    drop(parts)
-    return mine(log)
-  }
-
-  second = parts.split_off(parts.size / 2)
-  Halves { left, right } = take split_between(log, operator, parts, second)
-  join(operator, mine_parts(left, operator, parts), mine_parts(right, operator, second))
+  operator = divided.operator
+  if divided.parts.size <= 1 { return mine(divided.into_log()) }
+  (left, right) = take divided.halved()
+  join(operator, mine_parts(left), mine_parts(right))
 }
 
-fn split_between(
-  take log: Log,
-  operator: Operator,
-  first: [List<Int>],
-  second: [List<Int>],
-) -> Halves {
-  proved require fits(log, operator, first + second)
-  claim every trace in old log { result.cover(operator, trace) }
-  claim fits(result.left, operator, first) and fits(result.right, operator, second)
-  claim if first.size > 0 and second.size > 0 {
-    weight(result.left) < weight(old log) and weight(result.right) < weight(old log)
-  } by {
-    prove occurs(result.left, first[0][0]) and occurs(result.right, second[0][0])
-    logs.events_have_weight(result.left)
-    logs.events_have_weight(result.right)
+// Drops the parts, which would otherwise be kept while the log is mined.
+fn Divided.into_log(take self) -> Log { take @log }
+
+fn Divided.halved(take self) -> (Divided, Divided) {
+  require @parts.size >= 2
+
+  spec whole = old @log
+  claim result.0.operator == old @operator and result.1.operator == old @operator
+  claim every trace in whole {
+    Halves { left: result.0.log, right: result.1.log }.cover(old @operator, trace)
+  }
+
+  claim weight(result.0.log) < weight(whole) and weight(result.1.log) < weight(whole) by {
+    prove occurs(result.0.log, result.0.parts[0][0]) and occurs(result.1.log, result.1.parts[0][0])
+    logs.events_have_weight(result.0.log)
+    logs.events_have_weight(result.1.log)
   }
 
   claim every activity: Int {
-    Int(occurs(result.left, activity)) + Int(occurs(result.right, activity))
-      == Int(occurs(old log, activity))
+    Int(occurs(result.0.log, activity)) + Int(occurs(result.1.log, activity))
+      == Int(occurs(whole, activity))
   }
+
+  Divided { log, operator, parts } = take self
+  var first = parts
+  second = first.split_off(first.size / 2)
+  prove fits(log, operator, first + second)
 
   on_left = Set.of(first.flat_map(part => part))
   prove every activity: Int {
@@ -97,7 +102,8 @@ fn split_between(
   }
 
   prove is_divided(log, operator, on_left)
-  logs.split(log, operator, on_left)
+  Halves { left, right } = take logs.split(log, operator, on_left)
+  (Divided { log: left, operator, parts: first }, Divided { log: right, operator, parts: second })
 }
 
 fn optional(take process: Process) -> Process {

@@ -1,6 +1,7 @@
 // Follows one case through a model, an activity at a time.
 
 import ./alphabet { Alphabet }
+import ./mined { Mined }
 import ./process { Process, optional_allows_empty }
 import ./stepping
 
@@ -13,13 +14,8 @@ pub spec fn Run.allows(self, activities: [Label]) -> Bool {
   @rest.allows(@alphabet.numbered(activities))
 }
 
-pub fn start<Label: Key + Owned>(
-  take alphabet: Frozen<Alphabet<Label>>,
-  take process: Process,
-) -> Run<Label> {
-  proved require alphabet.names_all(process)
-
-  Run { alphabet, rest: process }
+pub fn start<Label: Key + Owned>(mined: Mined<Label>) -> Run<Label> {
+  Run { alphabet: mined.alphabet, rest: mined.process }
 }
 
 // Takes a step, if the model allows that activity next. If not, it returns false and stays put.

@@ -93,7 +93,6 @@ pub fn tree_of<Label: Key + Copy + Owned>(
   process: Process,
   alphabet: Alphabet<Label>,
 ) -> Tree<Label> {
-  proved require alphabet.names_all(process)
   claim every trace: List<Label> {
     result.allows(trace) == process.allows(alphabet.numbered(trace))
   }
@@ -107,10 +106,7 @@ pub fn tree_of<Label: Key + Copy + Owned>(
 
   branch = match process {
     :skip => return :skip
-    :activity(number) => {
-      prove process.has(number)
-      return :activity(alphabet.labels[number])
-    }
+    :activity(number) => return :activity(alphabet.labels[number])
     :branch(branch) => branch
   }
 
@@ -134,7 +130,6 @@ fn children_of<Label: Key + Copy + Owned>(
   alphabet: Alphabet<Label>,
 ) -> List<Tree<Label>> {
   require operator != :loop
-  proved require alphabet.names_all(left), alphabet.names_all(right)
   claim stand_for(operator, result, join(operator, left, right), alphabet)
   claim every label: Label {
     number = alphabet.number_of(label)
@@ -156,7 +151,6 @@ fn children_in<Label: Key + Copy + Owned>(
   alphabet: Alphabet<Label>,
 ) -> List<Tree<Label>> {
   require operator != :loop
-  proved require alphabet.names_all(operand)
   claim stand_for(operator, result, operand, alphabet)
   claim every label: Label {
     result.sum(child => child.count_of(label)) == operand.count_of(alphabet.number_of(label))

@@ -1,0 +1,42 @@
+// What a model holds: a process, and the labels that its numbers stand for.
+
+import ./alphabet { Alphabet }
+import ./logs { Log, occurs }
+import ./miner
+import ./process { Process }
+
+pub type Mined<Label: Key + Owned> {
+  pub readonly alphabet: Frozen<Alphabet<Label>>,
+  pub readonly process: Process,
+}
+  // Each activity is in the process once.
+  claim every number: Int {
+    @process.count_of(number) == Int(0 <= number < @alphabet.labels.size)
+  }
+
+Mined is Equal
+
+pub fn Mined.of<Label: Ordered + Key + Copy + Owned>(variants: [List<Label>]) -> Mined<Label> {
+  claim every variant in variants { result.process.allows(result.alphabet.numbered(variant)) }
+  claim every label: Label {
+    result.alphabet.labels.has(label) == any variant in variants { variant.has(label) }
+  }
+
+  alphabet = Alphabet.of(variants)
+  var log: Log = Set()
+  for at, variant in variants {
+    invariant every number: Int {
+      occurs(log, number) == any done in variants[..at] { alphabet.numbered(done).has(number) }
+    }
+
+    log.add(alphabet.numbers_of(variant))
+  }
+
+  prove every variant in variants {
+    every label in variant { alphabet.labels.has(label) }
+  }
+
+  prove every number in 0..alphabet.labels.size { occurs(log, number) }
+  prove every number: Int { occurs(log, number) == (0 <= number < alphabet.labels.size) }
+  Mined { process: miner.mine(log), alphabet: Frozen.of(alphabet) }
+}
