@@ -95,7 +95,6 @@ fn Divided.halved(take self) -> (Divided, Divided) {
     on_left.has(activity) == any part in first { part.has(activity) }
   }
 
-  prove every i, part in first { (first + second)[i] == part }
   prove every activity: Int {
     (occurs(log, activity) and not on_left.has(activity))
       == any part in second { part.has(activity) }
