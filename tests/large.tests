@@ -1,6 +1,7 @@
 // Logs that are long, wide or deep. bench/main.stet times larger ones.
 
 import discovery { discover }
+import random
 
 import ./plain
 
@@ -20,4 +21,10 @@ test "a sequence of many activities" { expect_replayed([List.filled_by(10_000, i
 
 test "cases that stopped at every stage give a deep tree" {
   expect_replayed(List.filled_by(151, size => List.filled_by(size, itself)), 150)
+}
+
+test "visits that wander over 10,000 pages" {
+  var rng = random.new(1), pages = List.filled_by(30_000, at => at % 10_000)
+  rng.shuffle(edit pages)
+  expect_replayed(pages.chunks(30).map(visit => copy visit), 10_000)
 }
