@@ -55,9 +55,9 @@ allows the remaining activities in any order.
 The model often allows runs that nobody recorded. A trace that was seen once counts as much as any
 other, so noise can make the model very loose. Filter out the traces that you don't believe first.
 
-A million events of 30 activities take about 0.3 s to mine and 0.5 s to replay. Both slow down as
-the tree gets larger and deeper: 2.5 million events of 600 activities take about 5 s and 10 s.
-bench/main.stet has these logs.
+A million noisy events of 30 activities take about 0.3 s to mine and as long to replay. Both slow
+down as the tree gets deeper: 2.5 million of 600 activities take about 8 s and 4 s. bench/main.stet
+has these logs.
 
 ## What's proved
 - The model replays every trace that it was given, including empty ones.
@@ -95,5 +95,6 @@ Where the proofs stop:
 - That labels other than Text work. With Ints, verdicts are compared with two plain readings of the
   tree, on models of up to 30 activities.
 - That mining a deep tree takes little memory (test/memory.stet).
+- That an event takes about as long to check on a wide model as on a narrow one (test/speed.stet).
 - That a run's state stays small. On 100 models mined from noisy logs, it's within ten times the size
   of the model. No bound is known for every model.

@@ -66,7 +66,7 @@ pub fn discover<Event, Label: Ordered + Key + Copy + Owned>(
 }
 
 // The activities that the model's traces had, in order.
-pub fn Model.activities(self) -> [Label] { @mined.alphabet.labels }
+pub fn Model.activities(self) -> [Label] { @mined.activities }
 
 // The model as a tree to inspect or print. Each activity is in it once.
 pub fn Model.tree<Label: Key + Copy + Owned>(self) -> Tree<Label> {

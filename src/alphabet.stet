@@ -5,7 +5,13 @@ import ./process { Process }
 // The number of a label that isn't in the alphabet. No process has such an activity.
 const unknown = -1
 
-pub type Alphabet<Label: Key + Owned> { pub readonly labels: List<Label>, numbers: Map<Label, Int> }
+// `ranks` says where each label comes in the labels' own order.
+pub type Alphabet<Label: Key + Owned> {
+  pub readonly labels: List<Label>,
+  numbers: Map<Label, Int>,
+  ranks: List<Int>,
+}
+  claim @ranks.size == @labels.size
   claim every number, label in @labels { @numbers.get(label) == number }
   claim every label, number in @numbers { 0 <= number < @labels.size and @labels[number] == label }
 
@@ -26,16 +32,33 @@ pub fn Alphabet.of<Label: Ordered + Key + Copy + Owned>(traces: [List<Label>]) -
     seen.extend(trace)
   }
 
-  in_order = seen.keys().sorted()
-  var labels = List<Label>(), numbers = Map<Label, Int>()
-  for at, label in in_order {
-    invariant labels == in_order[..at]
+  Alphabet.new(seen.keys().sorted(), List.filled_by(seen.size, rank => rank))
+}
 
-    numbers[label] = labels.size
-    labels.push(label)
+// Numbers the labels afresh, in the order in which their present numbers are given.
+pub fn Alphabet.reordered<Label: Key + Copy + Owned>(self, order: Set<Int>) -> Alphabet<Label> {
+  claim every label: Label { result.labels.has(label) == order.has(@number_of(label)) }
+
+  Alphabet.new(@labels_of(order.keys()), order.keys().map(number => @ranks[number]))
+}
+
+fn Alphabet.new<Label: Key + Copy + Owned>(
+  take labels: List<Label>,
+  take ranks: List<Int>,
+) -> Alphabet<Label> {
+  require ranks.size == labels.size
+  claim result.labels == old labels
+
+  var numbers = Map<Label, Int>()
+  for number, label in labels {
+    invariant every done in 0..number { numbers.get(labels[done]) == done }
+    invariant every known, own in numbers { 0 <= own < number and labels[own] == known }
+
+    if numbers.has(label) { panic("a label was given twice") }
+    numbers[label] = number
   }
 
-  Alphabet { labels, numbers }
+  Alphabet { labels, numbers, ranks }
 }
 
 pub fn Alphabet.number_of(self, label: Label) -> Int {
@@ -61,9 +84,17 @@ pub spec fn Alphabet.names_all(self, process: Process) -> Bool {
   }
 }
 
+// Whether the process has each label's number once, and no other.
+pub spec fn Alphabet.is_spelled_by(self, process: Process) -> Bool {
+  every number: Int { process.count_of(number) == Int(0 <= number < @labels.size) }
+}
+
 pub fn Alphabet.labels_of<Label: Key + Copy + Owned>(self, numbers: [Int]) -> List<Label> {
   claim @numbered(result) == numbers
   claim every label: Label { result.has(label) == numbers.has(@number_of(label)) }
 
   numbers.map(number => @labels[number])
 }
+
+// Sorts numbers into their labels' own order.
+pub fn Alphabet.sort(self, edit numbers: [Int]) { numbers.sort_by_int(number => @ranks[number]) }

@@ -4,15 +4,16 @@ import ./alphabet { Alphabet }
 import ./logs { Log, occurs }
 import ./miner
 import ./process { Process }
+import ./renumbering
 
+// `activities` has the labels in their own order, and the alphabet numbers them in the leaves'.
 pub type Mined<Label: Key + Owned> {
+  pub readonly activities: List<Label>,
   pub readonly alphabet: Frozen<Alphabet<Label>>,
   pub readonly process: Process,
 }
-  // Each activity is in the process once.
-  claim every number: Int {
-    @process.count_of(number) == Int(0 <= number < @alphabet.labels.size)
-  }
+  claim @alphabet.is_spelled_by(@process)
+  claim every label: Label { @activities.has(label) == @alphabet.labels.has(label) }
 
 Mined is Equal
 
@@ -38,5 +39,6 @@ pub fn Mined.of<Label: Ordered + Key + Copy + Owned>(variants: [List<Label>]) ->
 
   prove every number in 0..alphabet.labels.size { occurs(log, number) }
   prove every number: Int { occurs(log, number) == (0 <= number < alphabet.labels.size) }
-  Mined { process: miner.mine(log), alphabet: Frozen.of(alphabet) }
+  (process, by_leaf) = take renumbering.in_leaf_order(miner.mine(log), alphabet)
+  Mined { activities: alphabet.labels, alphabet: Frozen.of(by_leaf), process }
 }

@@ -12,10 +12,19 @@ pub type Branch {
   pub readonly left: Process,
   pub readonly right: Process,
   is_optional: Bool,
+  span: Span,
 }
   claim @is_optional == is_optional_pair(@operator, @left.is_optional(), @right.is_optional())
+  claim @span == @left.span().joined(@right.span())
 
 Branch is Equal
+
+// The lowest and the highest of a process's activities. If it has none, `low` is above `high`.
+data Span { low: Int, high: Int }
+
+fn Span.joined(self, other: Span) -> Span {
+  Span { low: min(@low, other.low), high: max(@high, other.high) }
+}
 
 // Whether `trace` is a complete run of the process. The package's claims rest on this definition.
 pub spec fn Process.allows(self, trace: [Int]) -> Bool {
@@ -76,7 +85,34 @@ pub spec fn Process.has(self, activity: Int) -> Bool { @count_of(activity) > 0 }
 
 pub fn join(operator: Operator, take left: Process, take right: Process) -> Process {
   is_optional = is_optional_pair(operator, left.is_optional(), right.is_optional())
-  :branch(Frozen.of(Branch { operator, left, right, is_optional }))
+  span = left.span().joined(right.span())
+  :branch(Frozen.of(Branch { operator, left, right, is_optional, span }))
+}
+
+fn Process.span(self) -> Span {
+  match self {
+    :skip => Span { low: Int.max_value(), high: Int.min_value() }
+    :activity(own) => Span { low: own, high: own }
+    :branch(branch) => branch.span
+  }
+}
+
+// Rules an activity out without searching for it. It's exact if the process's numbers have no gaps.
+pub fn Process.may_have(self, activity: Int) -> Bool {
+  claim if @has(activity) { result }
+
+  proof span_has_all(self, activity)
+  span = @span()
+  span.low <= activity <= span.high
+}
+
+proof fn span_has_all(process: Process, activity: Int) {
+  claim if process.has(activity) { process.span().low <= activity <= process.span().high }
+
+  if process is :branch(branch) {
+    span_has_all(branch.left, activity)
+    span_has_all(branch.right, activity)
+  }
 }
 
 // Whether the process can finish without any activity.

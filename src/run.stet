@@ -58,7 +58,7 @@ pub fn Run.next_activities<Label: Key + Copy + Owned>(self) -> List<Label> {
 
   var numbers = List<Int>()
   stepping.add_first_activities(@rest, edit numbers)
-  numbers.sort()
+  @alphabet.sort(edit numbers)
   numbers.dedup()
   prove every number: Int { numbers.has(number) == stepping.can_begin(@rest, number) }
   @alphabet.labels_of(numbers)

@@ -33,11 +33,20 @@ pub fn after(process: Process, activity: Int) -> Process? {
   claim (result is not none) == can_begin(process, activity)
   claim if result is some(rest) { has_no_others(rest, process, :skip) }
 
-  branch = match process {
-    :skip => return none
-    :activity(own) => return if own == activity { :skip } else { none }
-    :branch(branch) => branch
+  if not process.may_have(activity) {
+    prove is_rest(process, activity, none) by {
+      prove every trace: List<Int> {
+        if trace.size > 0 and process.allows(trace) { can_begin(process, trace[0]) }
+      } by {
+        begins_as_its_runs_do(process, trace)
+      }
+    }
+
+    return none
   }
+
+  // A leaf that may have the activity is that activity.
+  :branch(branch) = process else return :skip
 
   left = after(branch.left, activity)
   right = if is_right_open(branch) { after(branch.right, activity) } else { none }
