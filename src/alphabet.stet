@@ -51,9 +51,6 @@ fn Alphabet.new<Label: Key + Copy + Owned>(
 
   var numbers = Map<Label, Int>()
   for number, label in labels {
-    invariant every done in 0..number { numbers.get(labels[done]) == done }
-    invariant every known, own in numbers { 0 <= own < number and labels[own] == known }
-
     if numbers.has(label) { panic("a label was given twice") }
     numbers[label] = number
   }

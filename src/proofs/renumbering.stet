@@ -65,7 +65,6 @@ proof fn branch_keeps_run(
         branch_keeps_run(:loop, left, right, new_left, new_right, places, trace[again..])
         prove moved(trace[..at], places) == whole[..at]
         prove moved(trace[at..again], places) == whole[at..again]
-        prove moved(trace[again..], places) == whole[again..]
       }
     }
   }
@@ -98,14 +97,7 @@ proof fn same_labels_spelled<Label: Key + Owned>(
 
   prove every at, place in places {
     0 <= place < by_leaf.labels.size and by_leaf.labels[place] == alphabet.labels[at]
-  } by {
-    prove by_leaf.labels.has(alphabet.labels[at])
   }
 
-  prove places.all_distinct(place => place)
-  prove every place in 0..by_leaf.labels.size { renamed.count_of(place) == 1 } by {
-    spec at = alphabet.number_of(by_leaf.labels[place])
-    prove alphabet.labels.has(by_leaf.labels[place])
-    prove 0 <= at < places.size and places[at] == place
-  }
+  prove every place in 0..by_leaf.labels.size { renamed.count_of(place) == 1 }
 }
