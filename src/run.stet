@@ -51,7 +51,6 @@ pub fn Run.next_activities<Label: Key + Copy + Owned>(self) -> List<Label> {
     if activities.size > 0 and @allows(activities) { result.has(activities[0]) }
   } by {
     stepping.begins_as_its_runs_do(@rest, @alphabet.numbered(activities))
-    prove @alphabet.numbered(activities)[0] == @alphabet.number_of(activities[0])
   }
 
   claim never panics except ["deep recursion"]
