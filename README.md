@@ -57,7 +57,8 @@ other, so noise can make the model very loose. Filter out the traces that you do
 
 A million noisy events of 30 activities take about 0.3 s to mine and as long to replay. Both slow
 down as the tree gets deeper: 2.5 million of 600 activities take about 8 s and 4 s. bench/main.stet
-has these logs.
+has these logs. Mining takes the square of the number of activities if each adds a level to the tree:
+three shuffles of 1,000 activities take 2 s, and of 2,000 take 7 s.
 
 ## What's proved
 - The model replays every trace that it was given, including empty ones.
@@ -85,16 +86,20 @@ Where the proofs stop:
   one or make no progress is dropped, and the miner goes on to the next kind.
 
 ## What's only tested
-- That `discover` and `tree()` don't panic. They recurse as deep as the tree goes. By hand, a tree
-  16,000 deep was mined, printed and replayed.
+- That `discover` and `tree()` don't panic, unless the tree is too deep for the stack. By hand,
+  30,000 nested loops were mined, printed and replayed, and 60,000 made `discover` panic. Built as
+  JavaScript, 800 worked and 1,600 panicked.
 - That the tree is a good one. Random trees of up to 16 activities, with skips and loops, are
-  rediscovered from their runs. Splits are compared with their textbook definitions on up to nine
-  activities, and the fallbacks are tried on examples.
-- How a tree prints, and that it has no needless nodes.
+  rediscovered from their runs. That leaves out shapes that may come back looser, such as a loop of
+  one or two stages beside another branch, or concurrent branches that are skipped together. Splits
+  are compared with their textbook definitions on up to nine activities, and the fallbacks are tried
+  on examples.
+- How a tree prints, that nested sequences, choices and concurrent nodes are merged, and that
+  nothing is made optional twice. A tree may still have a loop that adds nothing.
 - That lists of activities are in order and have no repeats.
 - That labels other than Text work. With Ints, verdicts are compared with two plain readings of the
   tree, on models of up to 30 activities.
 - That mining a deep tree takes little memory (test/memory.stet).
 - That an event takes about as long to check on a wide model as on a narrow one (test/speed.stet).
 - That a run's state stays small. On 100 models mined from noisy logs, it's within ten times the size
-  of the model. No bound is known for every model.
+  of the model. A search for worse ones reached 41 times, and no bound is known for every model.

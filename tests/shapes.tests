@@ -94,3 +94,13 @@ test "a verdict can be printed" {
 test "branches that are skipped together are each optional, which is looser than the log" {
   expect shape("x xab xba axb bxa abx bax") == "concurrent(choice(a, skip), choice(b, skip), x)"
 }
+
+test "stages that are skipped together but aren't neighbors are each optional" {
+  expect shape("abcde ace") == "sequence(a, choice(b, skip), c, choice(d, skip), e)"
+}
+
+// NOTES.md asks the owner about this. The two logs differ only in the name of one activity.
+test "a way back that runs beside another branch goes with the first branch by name" {
+  expect shape("xb bx xbcb bxcb bcxb bcbx") == "concurrent(loop(b, c), x)"
+  expect shape("ab ba abcb bacb bcab bcba") == "concurrent(a, choice(c, skip), loop(b, skip))"
+}
