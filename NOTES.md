@@ -1,10 +1,6 @@
 # Notes
 
 ## Open questions about the spec
-- It doesn't say what a log with no traces gives. Every process tree allows some run, so it gives
-  the tree that does nothing, as a log of empty traces does.
-- It doesn't say whether a label may be a float. It may not, since NaN has no place in an order, and
-  the tree would then depend on the order of the traces.
 - It doesn't say whether a concurrent split "fits" when the miner would have to guess which of the
   activities that only begin traces go with which of those that only end them. It doesn't guess, since
   a wrong pair loses their order, and goes on to try a loop. So two repeating pairs that overlap,
@@ -14,17 +10,20 @@
   The runs of `concurrent(loop(b, c), x)` give that tree back, but with `x` named `a` they give
   `concurrent(a, choice(c, skip), loop(b, skip))`, which allows `c` before any `b`. It could instead
   look at what comes between an activity's repeats, which would change some users' trees.
-- It sets no limit on a tree's depth, but the stack does, so rule 5 fails beyond that (README.md has
-  the depths). Past some depth the miner could give the permissive loop in place of a panic.
 
 ## Rules that must always hold
 1. The model replays every trace that I gave it, even an empty one.
 2. A run never gets stuck: whatever steps the model has allowed, I can carry on to a proper finish.
 3. Shuffling or repeating my traces gives me the same tree.
 4. A new trace is accepted exactly when the tree that I'm shown allows it.
-5. I get a tree for any log, and each of my activities is in it exactly once.
+5. Short of running out of stack, I get a tree for any log, and each of my activities is in it
+   exactly once.
 
 ## Other rules
+- A log with no traces gives the tree that does nothing, as a log of empty traces does.
+- A float can't be a label, since NaN has no place in an order.
+- The miner has no depth limit, so it never loosens a tree for being deep. README.md has the depths
+  at which the stack runs out.
 - An activity that the log never had is a deviation, like any other event that's out of place.
 - A refused step leaves a run as it was, so the caller can ignore that event and carry on.
 - A model may accept the empty trace though the log had none, if each of its parts was skipped in
