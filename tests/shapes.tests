@@ -99,8 +99,8 @@ test "stages that are skipped together but aren't neighbors are each optional" {
   expect shape("abcde ace") == "sequence(a, choice(b, skip), c, choice(d, skip), e)"
 }
 
-// NOTES.md asks the owner about this. The two logs differ only in the name of one activity.
-test "a way back that runs beside another branch goes with the first branch by name" {
+// The two logs differ only in the name of one activity.
+test "a way back that runs beside another branch stays in its loop" {
   expect shape("xb bx xbcb bxcb bcxb bcbx") == "concurrent(loop(b, c), x)"
-  expect shape("ab ba abcb bacb bcab bcba") == "concurrent(a, choice(c, skip), loop(b, skip))"
+  expect shape("ab ba abcb bacb bcab bcba") == "concurrent(a, loop(b, c))"
 }

@@ -1,0 +1,64 @@
+// Activities that can't be a concurrent branch by themselves go where the traces show that they
+// belong. Each word is an event.
+
+import discovery { Model, discover }
+
+type Traces = List<List<Text>>
+
+fn events(words: Str) -> List<Text> { words.words().map(word => copy word) }
+
+fn itself(activity: Text) -> Text { activity }
+
+fn model_of(traces: Traces) -> Model<Text> { discover(traces, itself) }
+
+fn shape(traces: Traces) -> Text { "{model_of(traces).tree()}" }
+
+fn verdict(traces: Traces, words: Str) -> Text { "{model_of(traces).check(events(words), itself)}" }
+
+// Every interleaving of one trace from each group.
+fn every_mix(groups: [List<Text>]) -> Traces {
+  var mixes: Traces = [[]]
+  for group in groups {
+    mixes = mixes.flat_map(mix => group.flat_map(words => weaves(mix, events(words))))
+  }
+
+  mixes
+}
+
+fn weaves(first: [Text], second: [Text]) -> Traces {
+  if first.is_empty() or second.is_empty() { return [first + second] }
+  weaves(first[1..], second).map(rest => first[..1] + rest)
+    + weaves(first, second[1..]).map(rest => second[..1] + rest)
+}
+
+const reviews: List<Text> = ["review", "review treat review"]
+const samples: List<Text> = ["sample", "sample redo sample"]
+
+test "a loop survives beside another activity, whatever that's named" {
+  traces = every_mix([reviews, ["bill"]])
+  expect traces.size == 6
+  expect shape(traces) == "concurrent(bill, loop(review, treat))"
+  expect verdict(traces, "treat bill review")
+    == `deviates at position 0, which allows ["bill", "review"]`
+  expect shape(every_mix([reviews, ["xray"]])) == "concurrent(loop(review, treat), xray)"
+}
+
+test "two loops side by side each keep their own way back" {
+  traces = every_mix([reviews, samples])
+  expect traces.size == 30
+  expect shape(traces) == "concurrent(loop(review, treat), loop(sample, redo))"
+  expect verdict(traces, "review sample treat") == `is unfinished, and could end with ["review"]`
+}
+
+test "a choice of ways back stays in its loop" {
+  traces = every_mix([reviews + ["review wait review"], ["bloods results"]])
+  expect traces.size == 23
+  expect shape(traces) == "concurrent(sequence(bloods, results), loop(review, choice(treat, wait)))"
+}
+
+test "a way back keeps together all the branches that it lies within" {
+  rounds = every_mix([["ping"], ["review"]])
+  traces = rounds + rounds.flat_map(first => rounds.map(second => first + events("treat") + second))
+  expect traces.size == 6
+  expect shape(traces) == "loop(concurrent(ping, review), treat)"
+}
