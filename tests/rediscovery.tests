@@ -36,8 +36,7 @@ test "a tree is rediscovered from its runs" (seed: u64) {
 test "a larger tree is rediscovered, with its skips and silent loops" (seed: u64) {
   var rng = random.new(seed)
   tree = tree_with_skips(samples.labels(6 + rng.below(11), edit rng), edit rng)
-  found = discover(telling_runs(tree), label => label).tree()
-  expect tidied(found) == tidied(tree)
+  expect_rediscovered(tree, telling_runs(tree))
 }
 
 // A tree that a log can tell from any other: no node can be skipped just because its parts can, and
@@ -124,6 +123,76 @@ fn combined(tree: Tree<Int>, left: [Int], right: [Int], other_left: [Int]) -> Li
   }
 
   runs
+}
+
+// The two halves of a short loop follow each other both ways round, as concurrent branches do.
+test "short loops are rediscovered beside other branches, whatever their names" (seed: u64) {
+  var rng = random.new(seed), labels = samples.labels(12, edit rng)
+  branches = List.filled_by(2 + rng.below(2), _ => {
+    any_branch(labels.split_off(labels.size - 1 - rng.below(4)), edit rng)
+  })
+
+  (tree, runs) = (Tree<Int>.concurrent(branches), overlapping_runs(branches))
+  expect_rediscovered(tree, runs)
+
+  // The same holds further down a tree.
+  (hello, quit) = (Tree<Int>.activity(20), Tree<Int>.activity(21))
+  expect_rediscovered(:sequence([hello, tree, quit]), runs.map(run => [20] + run + [21]))
+  expect_rediscovered(:loop(hello, tree), runs.map(run => [20] + run + [20]) + [[20]])
+}
+
+fn expect_rediscovered(tree: Tree<Int>, runs: [List<Int>]) {
+  expect tidied(discover(runs, label => label).tree()) == tidied(tree)
+}
+
+fn any_branch(labels: [Int], edit rng: Rng) -> Tree<Int> {
+  if labels is [only] { return :activity(only) }
+  middle = 1 + rng.below(labels.size - 1)
+  (first, second) = (stage(labels[..middle], edit rng), stage(labels[middle..], edit rng))
+  match rng.below(4) {
+    0 => :sequence([first, second])
+    else => :loop(first, second)
+  }
+}
+
+// Each of a stage's activities can both begin and end it.
+fn stage(labels: [Int], edit rng: Rng) -> Tree<Int> {
+  if labels is [only] { return :activity(only) }
+  children: List<Tree<Int>> = [:activity(labels[0]), stage(labels[1..], edit rng)]
+  if rng.below(2) == 0 { :choice(children) } else { :concurrent(children) }
+}
+
+// Enough runs to show that the branches overlap freely. Each run of a branch comes both before and
+// after the other branches, and each of its activities comes just before each of theirs.
+fn overlapping_runs(branches: [Tree<Int>]) -> List<List<Int>> {
+  var runs: List<List<Int>> = [[]]
+  for branch in branches {
+    own = plain.runs_of(branch, 2 * plain.leaves_of(branch).size).keys()
+    runs = one_way_round(runs, own) + one_way_round(own, runs)
+  }
+
+  runs
+}
+
+fn one_way_round(firsts: [List<Int>], seconds: [List<Int>]) -> List<List<Int>> {
+  var runs = firsts.map(first => first + seconds[0]) + seconds.map(second => firsts[0] + second)
+  for (first, i) in one_place_each(firsts) {
+    for (second, j) in one_place_each(seconds) {
+      runs.push(second[..j] + first[..=i] + second[j..] + first[i + 1..])
+    }
+  }
+
+  runs
+}
+
+// For each activity, a run that has it and its position there.
+fn one_place_each(runs: [List<Int>]) -> List<(List<Int>, Int)> {
+  var places = Map<Int, (List<Int>, Int)>()
+  for run in runs {
+    for at, label in run { places[label] = (copy run, at) }
+  }
+
+  places.values()
 }
 
 // Merges nested operators of one kind, and sorts the children whose order means nothing.
