@@ -5,11 +5,6 @@
   activities that only begin traces go with which of those that only end them. It doesn't guess, since
   a wrong pair loses their order, and goes on to try a loop. So two repeating pairs that overlap,
   such as open-close and lock-unlock, give a model that allows a close before any open.
-- It doesn't say which concurrent branch gets an activity that neither begins nor ends a trace. The
-  miner usually puts it in the first by label, so a label's name can change what the model allows.
-  The runs of `concurrent(loop(b, c), x)` give that tree back, but with `x` named `a` they give
-  `concurrent(a, choice(c, skip), loop(b, skip))`, which allows `c` before any `b`. It could instead
-  look at what comes between an activity's repeats, which would change some users' trees.
 
 ## Rules that must always hold
 1. The model replays every trace that I gave it, even an empty one.
@@ -18,6 +13,8 @@
 4. A new trace is accepted exactly when the tree that I'm shown allows it.
 5. Short of running out of stack, I get a tree for any log, and each of my activities is in it
    exactly once.
+6. Where my traces show which branch an activity belongs to, it's in that branch, whatever the
+   activities are named.
 
 ## Other rules
 - A log with no traces gives the tree that does nothing, as a log of empty traces does.

@@ -52,6 +52,14 @@ branches or a loop, and mines each part in the same way. If no split fits, it tr
 silent way back, or running one activity beside the rest. Last comes the permissive loop, which
 allows the remaining activities in any order.
 
+Among activities that overlap as concurrent branches do, some can't be a branch by themselves. They
+go where the traces show that they belong, at every level of the tree:
+- Those that neither begin nor end a trace go with a branch that has always begun before they first
+  come, and always goes on after they last come.
+
+"Always" means in every trace that has them. If several branches qualify, they all stay together,
+and if that leaves just one, there's no concurrent split.
+
 The model often allows runs that nobody recorded. A trace that was seen once counts as much as any
 other, so noise can make the model very loose. Filter out the traces that you don't believe first.
 

@@ -1,4 +1,4 @@
-// Looks in a directly-follows graph for the mark of an operator.
+// Looks in a log and its directly-follows graph for the mark of an operator.
 
 import graph { UnionFind }
 
@@ -28,14 +28,16 @@ pub spec fn fits(log: Log, operator: Operator, parts: [List<Int>]) -> Bool {
     }
 }
 
-pub fn find(follows: Follows) -> Cut? {
-  claim every log: Log {
-    if follows.describes(log) and result is some(cut) { fits(log, cut.operator, cut.parts) }
+pub fn find(log: Log, follows: Follows) -> Cut? {
+  claim every described: Log {
+    if follows.describes(described) and result is some(cut) {
+      fits(described, cut.operator, cut.parts)
+    }
   }
 
   cut_of(follows, :choice, alternatives(follows))
     else cut_of(follows, :sequence, sequence_cut.stages(follows))
-    else cut_of(follows, :concurrent, concurrent_cut.branches(follows))
+    else cut_of(follows, :concurrent, concurrent_cut.branches(log, follows))
     else cut_of(follows, :loop, body_and_way_back(follows))
 }
 

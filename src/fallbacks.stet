@@ -69,7 +69,8 @@ fn repeat(follows: Follows, lasts: [Int], firsts: [Int]) -> Plan {
 fn stray_node(log: Log, follows: Follows) -> Int? {
   candidates = most_connected_first(follows)
   for node in candidates.first_items(max_activities_tried) {
-    if cuts.find(Follows.of(without(log, follows.activities[node]))) is not none { return node }
+    rest = without(log, follows.activities[node])
+    if cuts.find(rest, Follows.of(rest)) is not none { return node }
   }
 
   once = once_in_every_trace(log)

@@ -43,7 +43,7 @@ fn plan_for(log: Log) -> Plan {
   claim result.fits(log)
 
   follows = Follows.of(log)
-  if cuts.find(follows) is some(cut) { :cut(cut) } else { fallbacks.choose(log, follows) }
+  if cuts.find(log, follows) is some(cut) { :cut(cut) } else { fallbacks.choose(log, follows) }
 }
 
 // A log, and the parts that it's still to be split into.

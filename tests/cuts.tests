@@ -3,7 +3,7 @@
 
 import random
 
-import ../src/cuts
+import ../src/cuts { Cut }
 import ../src/follows { Follows }
 import ../src/process { Operator }
 import ./samples
@@ -63,36 +63,80 @@ fn divisions(activities: [Int]) -> List<(List<Int>, List<Int>)> {
   all
 }
 
-// The textbook would also pair any activities that only begin traces with any that only end them.
-// That's a guess, so the miner wants one branch whose activities plainly belong together.
-fn is_one_branch(facts: Facts, activities: [Int]) -> Bool {
-  divisions(activities).all(((left, right)) => {
-    left.is_empty()
-      or right.is_empty()
-      or left.any(a => right.any(b => not facts.edges.has((a, b)) or not facts.edges.has((b, a))))
+// The textbook would put an activity that can't be a branch by itself in any branch at all. These
+// are the sets of activities that have to stay together, by the graph and by the traces.
+fn kept_together(traces: [List<Int>], facts: Facts, activities: [Int]) -> List<List<Int>> {
+  groups = joined(activities.map(activity => [activity]), (left, right) => {
+    not left.all(a => right.all(b => facts.edges.has((a, b)) and facts.edges.has((b, a))))
   })
+
+  guests = groups.filter(group => not begins(facts, group) and not ends(facts, group))
+  joined(groups, (own, branch) => {
+    guests.any(guest => own.has(guest[0]) and qualifies(traces, branch, guest))
+  })
+}
+
+fn qualifies(traces: [List<Int>], branch: [Int], guest: [Int]) -> Bool {
+  traces.all(trace => {
+    first = trace.find_where(activity => guest.has(activity)) else return true
+    last = trace.find_last_where(activity => guest.has(activity)) else return true
+    has_begun = trace[..first].any(activity => branch.has(activity))
+    goes_on = trace[last + 1..].any(activity => branch.has(activity))
+    has_begun and goes_on
+  })
+}
+
+// Joins two of the sets at a time, until no two belong together.
+fn joined(sets: [List<Int>], belong: fn([Int], [Int]) -> Bool) -> List<List<Int>> {
+  for one in sets {
+    for other in sets.filter(set => set != one and belong(one, set)) {
+      return joined(sets.filter(set => set != one and set != other) + [one + other], belong)
+    }
+  }
+
+  copy sets
+}
+
+fn begins(facts: Facts, activities: [Int]) -> Bool { facts.starts.has_any(Set.of(activities)) }
+
+fn ends(facts: Facts, activities: [Int]) -> Bool { facts.ends.has_any(Set.of(activities)) }
+
+// Each set that can begin and end a trace is a branch. The rest make at most one more, since
+// pairing them off would be a guess.
+fn branch_count(facts: Facts, sets: [List<Int>]) -> Int {
+  rest = sets.filter(set => not begins(facts, set) or not ends(facts, set))
+  sets.size - rest.size + Int(begins(facts, rest.join([])) and ends(facts, rest.join([])))
+}
+
+fn cut_in(traces: [List<Int>]) -> Cut? {
+  log = Set.of(traces)
+  cuts.find(log, Follows.of(log))
 }
 
 fn expect_textbook_cut(traces: [List<Int>]) {
   activities = Set.of(traces.flat_map(trace => trace)).keys().sorted()
   facts = facts_of(traces, activities)
   both_sided = divisions(activities).filter(((left, right)) => left.size > 0 and right.size > 0)
+  together = kept_together(traces, facts, activities)
   in_turn = [Operator.choice, :sequence, :concurrent, :loop]
   first_to_fit = in_turn
     .filter(operator => {
-      both_sided.any(((left, right)) => {
-        is_cut(facts, operator, left, right)
-          and (operator != :concurrent or is_one_branch(facts, left))
-      })
+      both_sided.any(((left, right)) => is_cut(facts, operator, left, right))
+        and (operator != :concurrent or branch_count(facts, together) >= 2)
     })
     .first()
 
-  found = cuts.find(Follows.of(Set.of(traces)))
+  found = cut_in(traces)
   expect found.map(cut => cut.operator) == first_to_fit
   cut = found else return
   expect cut.parts.join([]).sorted() == activities
   for at in 1..cut.parts.size {
     expect is_cut(facts, cut.operator, cut.parts[..at].join([]), cut.parts[at..].join([]))
+  }
+
+  if cut.operator == :concurrent {
+    expect cut.parts.size == branch_count(facts, together)
+    expect together.all(set => cut.parts.any(part => set.all(activity => part.has(activity))))
   }
 
   // Nothing stays in a loop's body that could be on its way back.
@@ -116,10 +160,22 @@ test "a way back is told from the inside of a loop's body" (seed: u64) {
   expect_textbook_cut(List.filled_by(30, _ => samples.play(:loop(body, way_back), edit rng)))
 }
 
+// A few long traces show most pairs both ways round, but only a few activities begin or end them.
+test "what can't be a branch by itself stays with every branch that qualifies" (seed: u64) {
+  var rng = random.new(seed)
+  for _ in 0..10 {
+    (count, length) = (3 + rng.below(4), 5 + rng.below(30))
+    expect_textbook_cut(List.filled_by(2 + rng.below(6), _ => {
+      // The higher an activity, the rarer it is.
+      List.filled_by(1 + rng.below(length), _ => min(rng.below(count + 2), rng.below(count)))
+    }))
+  }
+}
+
 test "concurrent branches aren't made by guessing which beginning goes with which end" {
   traces: List<List<Int>> = [[1, 2, 3, 4, 1, 3, 2, 4, 3, 1, 4, 2], [3, 4, 1, 2, 1, 2, 3, 4, 3, 4]]
   expect is_cut(facts_of(traces, [1, 2, 3, 4]), :concurrent, [1, 2], [3, 4])
   expect is_cut(facts_of(traces, [1, 2, 3, 4]), :concurrent, [1, 4], [3, 2])
-  expect cuts.find(Follows.of(Set.of(traces))) is none
+  expect cut_in(traces) is none
   expect_textbook_cut(traces)
 }
