@@ -33,6 +33,8 @@ fn weaves(first: [Text], second: [Text]) -> Traces {
 
 const reviews: List<Text> = ["review", "review treat review"]
 const samples: List<Text> = ["sample", "sample redo sample"]
+const files: List<Text> = ["open close", "open close open close"]
+const locks: List<Text> = ["lock unlock", "lock unlock lock unlock"]
 
 test "a loop survives beside another activity, whatever that's named" {
   traces = every_mix([reviews, ["bill"]])
@@ -61,4 +63,34 @@ test "a way back keeps together all the branches that it lies within" {
   traces = rounds + rounds.flat_map(first => rounds.map(second => first + events("treat") + second))
   expect traces.size == 6
   expect shape(traces) == "loop(concurrent(ping, review), treat)"
+}
+
+test "two repeating pairs that overlap each keep their order" {
+  traces = every_mix([files, locks])
+  expect traces.size == 106
+  expect shape(traces)
+    == "concurrent(loop(sequence(open, close), skip), loop(sequence(lock, unlock), skip))"
+  expect verdict(traces, "lock close") == `deviates at position 1, which allows ["open", "unlock"]`
+}
+
+test "the traces say which end goes with which beginning, and not the names" {
+  traces =
+    every_mix([["open unlock", "open unlock open unlock"], ["lock close", "lock close lock close"]])
+  expect shape(traces)
+    == "concurrent(loop(sequence(lock, close), skip), loop(sequence(open, unlock), skip))"
+}
+
+test "repeating pairs keep their order beside a third branch, inside a sequence" {
+  traces = every_mix([files, locks, ["auth"]]).map(mix => events("hello") + mix + events("quit"))
+  expect traces.size == 870
+  pairs = "loop(sequence(open, close), skip), loop(sequence(lock, unlock), skip)"
+  expect shape(traces) == "sequence(hello, concurrent(auth, {pairs}), quit)"
+}
+
+test "pairs that wait for each other in every turn stay in one loop" {
+  (starts, ends) = (every_mix([["lock"], ["open"]]), every_mix([["close"], ["unlock"]]))
+  turns = starts.flat_map(start => ends.map(end => start + end))
+  traces = turns + turns.flat_map(first => turns.map(second => first + second))
+  expect traces.size == 20
+  expect shape(traces) == "loop(sequence(concurrent(lock, open), concurrent(close, unlock)), skip)"
 }
