@@ -149,9 +149,10 @@ fn any_branch(labels: [Int], edit rng: Rng) -> Tree<Int> {
   if labels is [only] { return :activity(only) }
   middle = 1 + rng.below(labels.size - 1)
   (first, second) = (stage(labels[..middle], edit rng), stage(labels[middle..], edit rng))
-  match rng.below(4) {
+  match rng.below(5) {
     0 => :sequence([first, second])
-    else => :loop(first, second)
+    1 | 2 => :loop(first, second)
+    else => :loop(:sequence([first, second]), :skip)
   }
 }
 
