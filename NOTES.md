@@ -1,11 +1,5 @@
 # Notes
 
-## Open questions about the spec
-- It doesn't say whether a concurrent split "fits" when the miner would have to guess which of the
-  activities that only begin traces go with which of those that only end them. It doesn't guess, since
-  a wrong pair loses their order, and goes on to try a loop. So two repeating pairs that overlap,
-  such as open-close and lock-unlock, give a model that allows a close before any open.
-
 ## Rules that must always hold
 1. The model replays every trace that I gave it, even an empty one.
 2. A run never gets stuck: whatever steps the model has allowed, I can carry on to a proper finish.

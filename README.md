@@ -54,8 +54,11 @@ allows the remaining activities in any order.
 
 Among activities that overlap as concurrent branches do, some can't be a branch by themselves. They
 go where the traces show that they belong, at every level of the tree:
-- Those that neither begin nor end a trace go with a branch that has always begun before they first
-  come, and always goes on after they last come.
+- Those that end traces but never begin one go with a branch that has always begun before they first
+  come.
+- Those that begin traces but never end one go with a branch that always goes on after they last
+  come.
+- Those that neither begin nor end one go with a branch of which both are true.
 
 "Always" means in every trace that has them. If several branches qualify, they all stay together,
 and if that leaves just one, there's no concurrent split.

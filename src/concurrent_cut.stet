@@ -11,8 +11,10 @@ pub fn branches(log: Log, follows: Follows) -> List<List<Int>> {
   groups = interleaved_groups(follows)
   complete = groups.filter(group => can_begin_and_end(follows, group))
   incomplete = groups.filter(group => not can_begin_and_end(follows, group))
-  guests = incomplete.filter(group => not can_begin(follows, group) and not can_end(follows, group))
-  with_leftovers_placed(follows, with_guests_placed(log, follows, complete + incomplete, guests))
+  with_leftovers_placed(
+    follows,
+    with_guests_placed(log, follows, complete + incomplete, incomplete),
+  )
 }
 
 // A guest is some nodes of one group that can't be a branch by themselves. This joins each guest's
@@ -54,8 +56,9 @@ fn merged(groups: [List<Int>], labels: [Size]) -> List<List<Int>> {
   by_label.values()
 }
 
-// For each guest, the positions of its own group and of its hosts. In every trace that has the
-// guest, a host has begun before the guest first comes, and goes on after it last comes.
+// For each guest, the positions of its own group and of its hosts. A host does what the guest
+// can't, in every trace that has the guest. If the guest never begins a trace, the host has begun
+// before it first comes, and if it never ends one, the host goes on after it last comes.
 fn hosts_of(
   log: Log,
   follows: Follows,
@@ -63,20 +66,22 @@ fn hosts_of(
   guests: [List<Int>],
 ) -> List<List<Int>> {
   (group_of, guest_of) = (positions(follows, groups), positions(follows, guests))
+  begins = guests.map(guest => can_begin(follows, guest))
+  ends = guests.map(guest => can_end(follows, guest))
   var hosts = guests.map(_ => List.filled_by(groups.size, group => group))
 
   // Events are counted through the whole log, so these needn't be cleared for each trace.
   var now = 0, group_seen = groups.map(_ => -1), guest_seen = guests.map(_ => -1)
   for trace in log {
     start = now
-    var present = List<Int>()
+    var unfinished = List<Int>()
     for activity in trace {
       // This comes first, so that a guest's own group is always kept.
       group_seen[group_of[activity]] = now
       if guest_of.get(activity) is some(guest) {
         if guest_seen[guest] < start {
-          present.push(guest)
-          hosts[guest].retain(group => group_seen[group] >= start)
+          if not begins[guest] { hosts[guest].retain(group => group_seen[group] >= start) }
+          if not ends[guest] { unfinished.push(guest) }
         }
 
         guest_seen[guest] = now
@@ -85,7 +90,7 @@ fn hosts_of(
       now += 1
     }
 
-    for guest in present {
+    for guest in unfinished {
       hosts[guest].retain(group => group_seen[group] >= guest_seen[guest])
     }
   }

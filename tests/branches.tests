@@ -94,3 +94,22 @@ test "pairs that wait for each other in every turn stay in one loop" {
   expect traces.size == 20
   expect shape(traces) == "loop(sequence(concurrent(lock, open), concurrent(close, unlock)), skip)"
 }
+
+// Neither open nor close surrounds every note, but the pair does.
+test "an activity goes with a branch that was itself put together" {
+  noted: List<Text> = [
+    "open note close open close",
+    "open close note open close",
+    "open close open note close",
+  ]
+  alone = shape(every_mix([files + noted]))
+  expect shape(every_mix([files + noted, ["bill"]])) == "concurrent(bill, {alone})"
+  expect shape(every_mix([files + noted, ["xray"]])) == "concurrent(xray, {alone})"
+}
+
+test "a branch that's sometimes skipped still keeps its own activities" {
+  expect shape(every_mix([reviews + [""], ["bill"]]))
+    == "concurrent(bill, choice(loop(review, treat), skip))"
+  expect shape(every_mix([files + [""], ["bill"]]))
+    == "concurrent(bill, choice(loop(sequence(open, close), skip), skip))"
+}

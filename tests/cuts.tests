@@ -70,18 +70,20 @@ fn kept_together(traces: [List<Int>], facts: Facts, activities: [Int]) -> List<L
     not left.all(a => right.all(b => facts.edges.has((a, b)) and facts.edges.has((b, a))))
   })
 
-  guests = groups.filter(group => not begins(facts, group) and not ends(facts, group))
+  guests = groups.filter(group => not begins(facts, group) or not ends(facts, group))
   joined(groups, (own, branch) => {
-    guests.any(guest => own.has(guest[0]) and qualifies(traces, branch, guest))
+    guests.any(guest => own.has(guest[0]) and qualifies(traces, facts, branch, guest))
   })
 }
 
-fn qualifies(traces: [List<Int>], branch: [Int], guest: [Int]) -> Bool {
+fn qualifies(traces: [List<Int>], facts: Facts, branch: [Int], guest: [Int]) -> Bool {
   traces.all(trace => {
     first = trace.find_where(activity => guest.has(activity)) else return true
     last = trace.find_last_where(activity => guest.has(activity)) else return true
     has_begun = trace[..first].any(activity => branch.has(activity))
     goes_on = trace[last + 1..].any(activity => branch.has(activity))
+    if ends(facts, guest) { return has_begun }
+    if begins(facts, guest) { return goes_on }
     has_begun and goes_on
   })
 }
