@@ -113,3 +113,14 @@ test "a branch that's sometimes skipped still keeps its own activities" {
   expect shape(every_mix([files + [""], ["bill"]]))
     == "concurrent(bill, choice(loop(sequence(open, close), skip), skip))"
 }
+
+// Rare activities are the last to be seen side by side. No branch surrounds both of these.
+test "ways back that weren't seen both ways round still go to their own loops" {
+  loops = "loop(review, treat), loop(sample, redo)"
+  expect shape(without_treat_then_redo("bill")) == "concurrent(bill, {loops})"
+  expect shape(without_treat_then_redo("xray")) == "concurrent({loops}, xray)"
+}
+
+fn without_treat_then_redo(third: Text) -> Traces {
+  every_mix([reviews, samples, [third]]).filter(mix => not mix.join(" ").contains("treat redo"))
+}
