@@ -1,6 +1,7 @@
 // Compares the cuts that the miner finds with their textbook definitions, which are tried here on
 // every way to divide the activities in two.
 
+import discovery { Tree }
 import random
 
 import ../src/cuts { Cut }
@@ -63,17 +64,38 @@ fn divisions(activities: [Int]) -> List<(List<Int>, List<Int>)> {
   all
 }
 
-// The textbook would put an activity that can't be a branch by itself in any branch at all. These
-// are the sets of activities that have to stay together, by the graph and by the traces.
-fn kept_together(traces: [List<Int>], facts: Facts, activities: [Int]) -> List<List<Int>> {
-  groups = joined(activities.map(activity => [activity]), (left, right) => {
+// The sets of activities that overlap with each other as concurrent branches do.
+fn overlapping(facts: Facts, activities: [Int]) -> List<List<Int>> {
+  joined(activities.map(activity => [activity]), (left, right) => {
     not left.all(a => right.all(b => facts.edges.has((a, b)) and facts.edges.has((b, a))))
   })
+}
 
+// `together` has the sets of activities that have to share a branch. `loose` has the groups that
+// no branch took whole, whose activities may be parted.
+data Placement { together: List<List<Int>>, loose: List<List<Int>> }
+
+// The textbook would put what can't be a branch by itself in any branch at all, but the miner goes
+// by the traces.
+fn placement(traces: [List<Int>], facts: Facts, activities: [Int]) -> Placement {
+  groups = overlapping(facts, activities)
   guests = groups.filter(group => not begins(facts, group) or not ends(facts, group))
-  joined(groups, (own, branch) => {
+  placed = joined(groups, (own, branch) => {
     guests.any(guest => own.has(guest[0]) and qualifies(traces, facts, branch, guest))
   })
+
+  loose = guests.filter(guest => guest.size > 1 and placed.has(guest))
+  branches = placed.filter(set => not loose.has(set))
+  singles: List<List<Int>> = loose.join([]).map(activity => [activity])
+  together = joined(branches + singles, (own, other) => {
+    singles.any(
+      single => own.has(single[0]) and branches.any(branch => {
+        other.has(branch[0]) and qualifies(traces, facts, branch, single)
+      })
+    )
+  })
+
+  Placement { together, loose }
 }
 
 fn qualifies(traces: [List<Int>], facts: Facts, branch: [Int], guest: [Int]) -> Bool {
@@ -119,7 +141,7 @@ fn expect_textbook_cut(traces: [List<Int>]) {
   activities = Set.of(traces.flat_map(trace => trace)).keys().sorted()
   facts = facts_of(traces, activities)
   both_sided = divisions(activities).filter(((left, right)) => left.size > 0 and right.size > 0)
-  together = kept_together(traces, facts, activities)
+  Placement { together, loose } = placement(traces, facts, activities)
   in_turn = [Operator.choice, :sequence, :concurrent, :loop]
   first_to_fit = in_turn
     .filter(operator => {
@@ -132,8 +154,17 @@ fn expect_textbook_cut(traces: [List<Int>]) {
   expect found.map(cut => cut.operator) == first_to_fit
   cut = found else return
   expect cut.parts.join([]).sorted() == activities
+
+  // Only the activities of a loose group can be in different branches without overlapping.
+  var excused = copy facts
+  if cut.operator == :concurrent {
+    for group in loose {
+      excused.edges.extend(group.flat_map(a => group.map(b => (a, b))))
+    }
+  }
+
   for at in 1..cut.parts.size {
-    expect is_cut(facts, cut.operator, cut.parts[..at].join([]), cut.parts[at..].join([]))
+    expect is_cut(excused, cut.operator, cut.parts[..at].join([]), cut.parts[at..].join([]))
   }
 
   if cut.operator == :concurrent {
@@ -171,6 +202,19 @@ test "what can't be a branch by itself stays with every branch that qualifies" (
       // The higher an activity, the rarer it is.
       List.filled_by(1 + rng.below(length), _ => min(rng.below(count + 2), rng.below(count)))
     }))
+  }
+}
+
+test "a small log of loops side by side is cut where its traces show" (seed: u64) {
+  var rng = random.new(seed)
+  labels = samples.labels(5 + rng.below(3), edit rng)
+  tree: Tree<Int> = :concurrent(labels.chunks(2).map(pair => {
+    [body, way_back] = pair else return Tree<Int>.activity(pair[0])
+    :loop(:activity(body), :activity(way_back))
+  }))
+
+  for count in [10, 30, 90] {
+    expect_textbook_cut(List.filled_by(count, _ => samples.play(tree, edit rng)))
   }
 }
 
