@@ -61,7 +61,14 @@ go where the traces show that they belong, at every level of the tree:
 - Those that neither begin nor end one go with a branch of which both are true.
 
 "Always" means in every trace that has them. If several branches qualify, they all stay together,
-and if that leaves just one, there's no concurrent split.
+and if that leaves just one, there's no concurrent split. Activities that weren't seen next to each
+other both ways round are placed as one. If no branch qualifies for them all, and nothing goes with
+them, each is placed by itself.
+
+There's a limit: if no branch qualifies, the traces don't settle it. All such activities make one
+branch if together they can begin and end a trace, and otherwise they join the first branch by label.
+There a name can still change the tree. It can in the fallbacks too, which break ties by label and
+may run any one activity beside the rest.
 
 The model often allows runs that nobody recorded. A trace that was seen once counts as much as any
 other, so noise can make the model very loose. Filter out the traces that you don't believe first.

@@ -1,5 +1,6 @@
-// Finds concurrent branches. Activities of different branches follow each other both ways round,
-// and each branch can both begin and end a trace.
+// Finds concurrent branches. The graph gives groups of activities that follow each other both ways
+// round, but a branch also has to begin some trace and end some trace. A group that can't is a
+// guest, and the traces show which other groups are its hosts.
 
 import graph { UnionFind }
 
@@ -11,16 +12,17 @@ pub fn branches(log: Log, follows: Follows) -> List<List<Int>> {
   groups = interleaved_groups(follows)
   complete = groups.filter(group => can_begin_and_end(follows, group))
   incomplete = groups.filter(group => not can_begin_and_end(follows, group))
-  with_leftovers_placed(
-    follows,
-    with_guests_placed(log, follows, complete + incomplete, incomplete),
-  )
+  placed = with_guests_placed(log, follows, complete + incomplete, incomplete)
+  if not may_split(follows, placed) { return [follows.nodes()] }
+
+  hostless = Set.of(incomplete.filter(group => group.size > 1)).intersection(Set.of(placed))
+  settled = placed.filter(group => not hostless.has(group))
+  with_leftovers_placed(follows, with_each_placed(log, follows, settled, hostless.keys().join([])))
 }
 
-// A guest is some nodes of one group that can't be a branch by themselves. This joins each guest's
-// group to all of its hosts. Groups that are joined may be a host where neither was alone, so it
-// goes on until nothing changes. A host is still one when it grows, so the order makes no
-// difference, and nor do the names.
+// Joins each guest to all of its hosts. Groups that are joined may be a host where neither was
+// alone, so this goes on until nothing changes. A host is still one when it grows, so the order
+// makes no difference, and nor do the names.
 fn with_guests_placed(
   log: Log,
   follows: Follows,
@@ -30,17 +32,30 @@ fn with_guests_placed(
   while not guests.is_empty() and may_split(follows, groups) {
     decreases groups.size
 
-    var joined = UnionFind.new()
-    for hosts in hosts_of(log, follows, groups, guests) {
-      for host in hosts { _ = joined.union(hosts[0], host) }
-    }
-
-    fewer = merged(groups, joined.labels(groups.size))
+    fewer = joined(groups, hosts_of(log, follows, groups, guests))
     if fewer.size >= groups.size { break }
     groups = fewer
   }
 
   groups
+}
+
+// A group with no host may hold rare activities of several branches, which just weren't seen side
+// by side. So each of its nodes gets a turn as a guest. Those that still have no host come last.
+fn with_each_placed(
+  log: Log,
+  follows: Follows,
+  take groups: List<List<Int>>,
+  nodes: [Int],
+) -> List<List<Int>> {
+  if nodes.is_empty() { return groups }
+  hosts = hosts_of(log, follows, groups, nodes.map(node => [node]))
+  var unplaced = List<List<Int>>()
+  for at, node in nodes {
+    if hosts[at].first() is some(host) { groups[host].push(node) } else { unplaced.push([node]) }
+  }
+
+  joined(groups, hosts) + unplaced
 }
 
 // Joining groups can't make more of them begin or end traces, so a plain loop needs no search.
@@ -49,16 +64,22 @@ fn may_split(follows: Follows, groups: [List<Int>]) -> Bool {
     and groups.count(group => can_end(follows, group)) >= 2
 }
 
-// Joins the groups that have the same label, in the order of their first ones.
-fn merged(groups: [List<Int>], labels: [Size]) -> List<List<Int>> {
-  var by_label = Map<Size, List<Int>>()
-  for at, group in groups { by_label.get_or_insert(labels[at], []).extend(group) }
-  by_label.values()
+// Joins the groups whose positions are listed together, in the order of their first ones.
+fn joined(groups: [List<Int>], links: [List<Int>]) -> List<List<Int>> {
+  var sets = UnionFind.new()
+  for link in links {
+    for at in link { _ = sets.union(link[0], at) }
+  }
+
+  var by_set = Map<Size, List<Int>>()
+  for at, set in sets.labels(groups.size) { by_set.get_or_insert(set, []).extend(groups[at]) }
+  by_set.values()
 }
 
-// For each guest, the positions of its own group and of its hosts. A host does what the guest
-// can't, in every trace that has the guest. If the guest never begins a trace, the host has begun
-// before it first comes, and if it never ends one, the host goes on after it last comes.
+// For each guest, the positions of its hosts, and of the group that it's in, if any. A host
+// does what the guest can't, in every trace that has the guest. If the guest never begins a trace,
+// the host has begun before it first comes, and if it never ends one, the host goes on after it
+// last comes.
 fn hosts_of(
   log: Log,
   follows: Follows,
@@ -74,14 +95,14 @@ fn hosts_of(
   var now = 0, group_seen = groups.map(_ => -1), guest_seen = guests.map(_ => -1)
   for trace in log {
     start = now
-    var unfinished = List<Int>()
+    var need_later = List<Int>()
     for activity in trace {
       // This comes first, so that a guest's own group is always kept.
-      group_seen[group_of[activity]] = now
+      if group_of.get(activity) is some(group) { group_seen[group] = now }
       if guest_of.get(activity) is some(guest) {
         if guest_seen[guest] < start {
           if not begins[guest] { hosts[guest].retain(group => group_seen[group] >= start) }
-          if not ends[guest] { unfinished.push(guest) }
+          if not ends[guest] { need_later.push(guest) }
         }
 
         guest_seen[guest] = now
@@ -90,7 +111,7 @@ fn hosts_of(
       now += 1
     }
 
-    for guest in unfinished {
+    for guest in need_later {
       hosts[guest].retain(group => group_seen[group] >= guest_seen[guest])
     }
   }

@@ -104,3 +104,12 @@ test "a way back that runs beside another branch stays in its loop" {
   expect shape("xb bx xbcb bxcb bcxb bcbx") == "concurrent(loop(b, c), x)"
   expect shape("ab ba abcb bacb bcab bcba") == "concurrent(a, loop(b, c))"
 }
+
+// A limit that README.md gives. Sometimes a surrounds c and sometimes b does, and the two logs
+// differ only in the name of one activity.
+test "an activity that no branch qualifies for goes with the first by name" {
+  expect shape("ab ba acab abcb")
+    == "concurrent(loop(sequence(a, choice(c, skip)), skip), loop(b, skip))"
+  expect shape("xb bx xcxb xbcb")
+    == "concurrent(loop(sequence(choice(c, skip), b), skip), loop(x, skip))"
+}
