@@ -69,6 +69,22 @@ fn shuffles(traces: Int, activities: Int) -> Log {
   })
 }
 
+// Each even activity is in a loop with the next one, and all the loops run side by side. Half of
+// them have it as their way back, and half as their second stage.
+fn loops_side_by_side(traces: Int, loops: Int) -> Log {
+  var rng = random.new(4)
+  List.filled_by(traces, _ => {
+    var owners = List<Int>()
+    for owner in 0..loops { owners.grow_by(2 + 2 * rng.below(3) - owner % 2, owner) }
+    rng.shuffle(edit owners)
+    var steps = List.filled(loops, 0)
+    owners.map(owner => {
+      steps[owner] += 1
+      2 * owner + 1 - steps[owner] % 2
+    })
+  })
+}
+
 fn time(name: Str, log: Log) {
   start = Clock.monotonic()
   model = discover(log, itself)
@@ -90,6 +106,9 @@ fn main() {
   time("600 activities", played(10_000, 600, 0))
   time("600 activities with noise", played(10_000, 600, 10))
   time("one long trace", [played(30_000, 30, 0).flat_map(trace => trace)])
+  time("10 loops side by side", loops_side_by_side(30_000, 10))
+  time("100 loops side by side", loops_side_by_side(3000, 100))
+  time("a few long traces of noise", pure_noise(10, 100_000, 50))
   time("pure noise", pure_noise(1000, 100, 50))
   time("sparse noise", pure_noise(100, 30, 100))
   time("sparser noise", pure_noise(1000, 30, 1000))
