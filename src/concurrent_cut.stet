@@ -91,9 +91,18 @@ fn hosts_of(
   ends = guests.map(guest => can_end(follows, guest))
   var hosts = guests.map(_ => List.filled_by(groups.size, group => group))
 
+  // In a noisy log, a few traces rule out every host, and the rest needn't be read.
+  own = guests.map(guest => group_of.get(follows.activities[guest[0]]))
+  var undecided = List.filled_by(guests.size, guest => guest)
+
   // Events are counted through the whole log, so these needn't be cleared for each trace.
   var now = 0, group_seen = groups.map(_ => -1), guest_seen = guests.map(_ => -1)
   for trace in log {
+    while undecided.last() is some(guest) and hosts[guest].all(group => group == own[guest]) {
+      undecided.pop()
+    }
+
+    if undecided.is_empty() { break }
     start = now
     var need_later = List<Int>()
     for activity in trace {
