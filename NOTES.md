@@ -1,5 +1,12 @@
 # Notes
 
+## Open questions about the spec
+- How far does rule 6 go in a log that doesn't show every overlap? The miner only moves activities
+  that can't be a branch by themselves. It does part two of those that weren't seen both ways round,
+  if no one branch qualifies for both, as with the rare ways back of two loops. It doesn't part one
+  from a branch that's already complete (README.md has an example). It could, but in a small log that
+  would break up real sequences by chance.
+
 ## Rules that must always hold
 1. The model replays every trace that I gave it, even an empty one.
 2. A run never gets stuck: whatever steps the model has allowed, I can carry on to a proper finish.
@@ -22,6 +29,9 @@
 - Neighboring stages of a sequence that are only ever skipped together are optional together.
 - A sequence, a choice or a concurrent node never has a child of its own kind, and what can already
   be skipped isn't made optional again.
+- Activities that were put together count as one branch for the others. So what always comes between
+  some open and some close goes with that pair. A branch that was made by the rule for what the
+  traces don't settle draws in nothing more.
 - When looking for an activity whose removal lets the rest be split, the miner tries only the eight
   with the most neighbors. After those, it takes any that every trace has exactly once.
 - A label prints in quotes, with JSON's escapes, unless it's a word of ASCII letters, digits and

@@ -65,10 +65,12 @@ and if that leaves just one, there's no concurrent split. Activities that weren'
 other both ways round are placed as one. If no branch qualifies for them all, and nothing goes with
 them, each is placed by itself.
 
-There's a limit: if no branch qualifies, the traces don't settle it. All such activities make one
-branch if together they can begin and end a trace, and otherwise they join the first branch by label.
-There a name can still change the tree. It can in the fallbacks too, which break ties by label and
-may run any one activity beside the rest.
+This has limits:
+- If no branch qualifies, the traces don't settle it. All such activities make one branch if together
+  they can begin and end a trace, and otherwise they join the first branch by label. So there a name
+  can still change the tree, as it can in the fallbacks, which break ties by label.
+- The log has to show the overlap. If `treat` was never seen both just before and just after `bill`,
+  it stays in bill's branch, even if it always lies between two reviews.
 
 The model often allows runs that nobody recorded. A trace that was seen once counts as much as any
 other, so noise can make the model very loose. Filter out the traces that you don't believe first.
@@ -108,10 +110,12 @@ Where the proofs stop:
   30,000 nested loops were mined, printed and replayed, and 60,000 made `discover` panic. Built as
   JavaScript, 800 worked and 1,600 panicked.
 - That the tree is a good one. Random trees of up to 16 activities, with skips and loops, are
-  rediscovered from their runs. That leaves out shapes that may come back looser, such as a loop of
-  one or two stages beside another branch, or concurrent branches that are skipped together. Splits
-  are compared with their textbook definitions on up to nine activities, and the fallbacks are tried
-  on examples.
+  rediscovered from their runs, and so are loops of one or two stages beside other branches, under
+  random names. That leaves out shapes that may come back looser, such as concurrent branches that
+  are skipped together. Splits are compared with their textbook definitions on up to nine
+  activities, and the fallbacks are tried on examples.
+- That an activity is in the branch that the traces show. That's compared with a plain reading of
+  the rules above, on up to nine activities.
 - How a tree prints, that nested sequences, choices and concurrent nodes are merged, and that
   nothing is made optional twice. A tree may still have a loop that adds nothing.
 - That lists of activities are in order and have no repeats.
