@@ -1,21 +1,24 @@
 # Notes
 
 ## Open questions about the spec
-- How far does rule 6 go in a log that doesn't show every overlap? The miner only moves activities
-  that can't be a branch by themselves. It does part two of those that weren't seen both ways round,
-  if no one branch qualifies for both, as with the rare ways back of two loops. It doesn't part one
-  from a branch that's already complete (README.md has an example). It could, but in a small log that
-  would break up real sequences by chance.
+None.
 
 ## Rules that must always hold
-1. The model replays every trace that I gave it, even an empty one.
+1. The model replays every trace that I gave it, even an empty one. With a noise level, see rule 7.
 2. A run never gets stuck: whatever steps the model has allowed, I can carry on to a proper finish.
-3. Shuffling or repeating my traces gives me the same tree.
+3. Shuffling or repeating my traces gives me the same tree. With a noise level, that holds for
+   shuffling them and for repeating the whole log.
 4. A new trace is accepted exactly when the tree that I'm shown allows it.
 5. Short of running out of stack, I get a tree for any log, and each of my activities is in it
-   exactly once.
+   exactly once. With a noise level, those are the activities of the traces that are left.
 6. Where my traces show which branch an activity belongs to, it's in that branch, whatever the
-   activities are named.
+   activities are named. They have to show the overlap: an activity that wasn't seen to overlap with
+   a branch stays where it is, and isn't parted from that branch.
+7. At a noise level of p, no more than p percent of my traces are set aside, and the model replays
+   every one of the others.
+8. Whether a trace is set aside never depends on the order of my log or on the activities' names.
+9. A summary counts each trace once, just as checking it alone would judge it, and each trace that
+   doesn't fit is in exactly one finding.
 
 ## Other rules
 - A log with no traces gives the tree that does nothing, as a log of empty traces does.
@@ -36,3 +39,6 @@
   with the most neighbors. After those, it takes any that every trace has exactly once.
 - A label prints in quotes, with JSON's escapes, unless it's a word of ASCII letters, digits and
   underscores that isn't `skip` or an operator's name.
+  That goes for habits and findings too, so no label can pass for "the beginning" or "the end".
+- A printed summary has its three counts on the first line, and each finding's line has all of its
+  positions, however many there are.
