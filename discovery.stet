@@ -5,11 +5,16 @@ pub module
 
 import ./src/mined { Mined }
 import ./src/run
+import ./src/steps { step_to }
+import ./src/summary
 import ./src/tree
 import ./src/variants { variants_of }
 
 pub type Tree<Label: Owned> = tree.Tree<Label>
 pub type Run<Label: Key + Owned> = run.Run<Label>
+pub type Step<Label: Owned> = steps.Step<Label>
+pub type Summary<Label: Owned> = summary.Summary<Label>
+pub type Finding<Label: Owned> = summary.Finding<Label>
 
 // A process tree that was discovered from traces.
 pub type Model<Label: Key + Owned> { mined: Mined<Label> }
@@ -149,6 +154,22 @@ pub fn Model.check<Label: Key + Copy + Owned, Event>(
   }
 
   if case.can_finish() { :fits } else { :unfinished(case.completion()) }
+}
+
+// Counts the traces that fit, are unfinished and deviate, and says where they first went wrong.
+pub fn Model.summarize<Label: Key + Copy + Owned, Event>(
+  self,
+  traces: [List<Event>],
+  label_of: fn(Event) -> Label,
+) -> Summary<Label> {
+  summary.summary_of(traces.map(trace => @first_wrong_step(trace.map(label_of))))
+}
+
+// This doesn't call `check`, whose list of what could come next may be as long as the model is
+// wide.
+fn Model.first_wrong_step<Label: Key + Copy + Owned>(self, activities: [Label]) -> Step<Label>? {
+  (case, taken) = @follow(activities)
+  if taken == activities.size and case.can_finish() { none } else { step_to(activities, taken) }
 }
 
 // Takes as many of the activities as the model allows, and returns the run and that number.

@@ -214,7 +214,7 @@ fn Tree.heading<Label: Owned + Shown>(self) -> Text {
 }
 
 // A label is quoted unless it's a plain word, so that it can't pass for a part of the tree.
-fn spelled(label: Str) -> Text {
+pub fn spelled(label: Str) -> Text {
   is_word = not label.is_empty() and label.bytes.all(b => b.is_letter() or b.is_digit() or b == '_')
   is_reserved = label == "skip" or Operator.from_name(label) is not none
   if is_word and not is_reserved { label } else { json.encode(label) }
