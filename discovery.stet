@@ -3,7 +3,9 @@
 
 pub module
 
+import ./src/habits
 import ./src/mined { Mined }
+import ./src/noise { NoiseLevel }
 import ./src/run
 import ./src/steps { step_to }
 import ./src/summary
@@ -13,6 +15,9 @@ import ./src/variants { variants_of }
 pub type Tree<Label: Owned> = tree.Tree<Label>
 pub type Run<Label: Key + Owned> = run.Run<Label>
 pub type Step<Label: Owned> = steps.Step<Label>
+pub type Habit<Label: Owned> = habits.Habit<Label>
+pub type SetAside<Label: Owned> = noise.SetAside<Label>
+pub type BadNoiseLevel = noise.BadNoiseLevel
 pub type Summary<Label: Owned> = summary.Summary<Label>
 pub type Finding<Label: Owned> = summary.Finding<Label>
 
@@ -20,6 +25,9 @@ pub type Finding<Label: Owned> = summary.Finding<Label>
 pub type Model<Label: Key + Owned> { mined: Mined<Label> }
 
 Model is Equal
+
+// The usual process of a noisy log, and the traces that were left out of it, in the log's order.
+pub data Usual<Label: Key + Owned> { model: Model<Label>, set_aside: List<SetAside<Label>> }
 
 // How a trace compares with a model.
 pub type Verdict<Label: Owned> =
@@ -68,6 +76,18 @@ pub fn discover<Event, Label: Ordered + Key + Copy + Owned>(
   claim identical(result.mined, Mined.of(variants_of(traces, label_of)))
 
   Model { mined: Mined.of(variants_of(traces, label_of)) }
+}
+
+// Sets aside the traces with the rarest habits, and discovers a model of the rest. `noise_level` is
+// the most that may be set aside, as a percentage of the traces from 0 to 99.
+pub fn discover_usual<Event, Label: Ordered + Key + Copy + Owned>(
+  traces: [List<Event>],
+  label_of: fn(Event) -> Label,
+  noise_level: Int,
+) -> Usual<Label> fails BadNoiseLevel {
+  level = NoiseLevel.of(noise_level) else fail BadNoiseLevel { level: noise_level }
+  noise.Sifted { kept, set_aside } = take noise.sift(traces, label_of, level)
+  Usual { model: discover(kept, label => copy label), set_aside }
 }
 
 // The activities that the model's traces had, in order.
@@ -165,8 +185,7 @@ pub fn Model.summarize<Label: Key + Copy + Owned, Event>(
   summary.summary_of(traces.map(trace => @first_wrong_step(trace.map(label_of))))
 }
 
-// This doesn't call `check`, whose list of what could come next may be as long as the model is
-// wide.
+// This avoids `check`, whose expected activities and shortest ending can be as large as the model.
 fn Model.first_wrong_step<Label: Key + Copy + Owned>(self, activities: [Label]) -> Step<Label>? {
   (case, taken) = @follow(activities)
   if taken == activities.size and case.can_finish() { none } else { step_to(activities, taken) }
