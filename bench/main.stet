@@ -1,6 +1,7 @@
-// Times mining and replay on large logs, some of them built to be awkward.
+// Times mining and replay on large logs, some of them built to be awkward, and then the same with a
+// noise level and a summary.
 
-import discovery { discover }
+import discovery { discover, discover_usual }
 import random { Rng }
 
 type Log = List<List<Int>>
@@ -94,6 +95,14 @@ fn time(name: Str, log: Log) {
   events = log.sum(trace => trace.size).with_commas()
   Console.print(
     "{name}: {events} events, mined in {(mined - start).ms()} ms, replayed in {(replayed - mined).ms()} ms"
+  )
+
+  usual = discover_usual(log, itself, 5) catch _ { panic("the level was refused") }
+  sifted = Clock.monotonic()
+  summary = usual.model.summarize(log, itself)
+  summed = Clock.monotonic()
+  Console.print(
+    "  at level 5: {usual.set_aside.size} set aside, mined in {(sifted - replayed).ms()} ms, {summary.findings.size} findings in {(summed - sifted).ms()} ms"
   )
   _ = Stdout.flush()
 }
