@@ -182,11 +182,36 @@ pub fn Model.summarize<Label: Key + Copy + Owned, Event>(
   traces: [List<Event>],
   label_of: fn(Event) -> Label,
 ) -> Summary<Label> {
+  claim terminates
+  claim result.fitting + result.unfinished + result.deviating == traces.size
+  claim result.fitting == traces.count(trace => @allows(trace.map(label_of)))
+
+  // Each trace that doesn't fit is in exactly one finding, and the others are in none.
+  claim every position, trace in traces {
+    result.findings.count(finding => finding.positions.has(position))
+      == Int(not @allows(trace.map(label_of)))
+  }
+
+  claim every finding in result.findings {
+    finding.positions.size > 0
+      and finding.positions.strictly_sorted((a, b) => a < b)
+      and every position in finding.positions { 0 <= position < traces.size }
+  }
+
+  claim every later, finding in result.findings {
+    every earlier in 0..later { not summary.comes_before(finding, result.findings[earlier]) }
+  }
+
   summary.summary_of(traces.map(trace => @first_wrong_step(trace.map(label_of))))
 }
 
 // This avoids `check`, whose expected activities and shortest ending can be as large as the model.
-fn Model.first_wrong_step<Label: Key + Copy + Owned>(self, activities: [Label]) -> Step<Label>? {
+internal fn Model.first_wrong_step<Label: Key + Copy + Owned>(
+  self,
+  activities: [Label],
+) -> Step<Label>? {
+  claim (result is none) == @allows(activities)
+
   (case, taken) = @follow(activities)
   if taken == activities.size and case.can_finish() { none } else { step_to(activities, taken) }
 }

@@ -103,3 +103,37 @@ pub proof fn ignores_order_and_repeats(traces: [List<Event>], others: [List<Even
     (a, b) => a < b,
   )
 }
+
+// A summary counts each trace just as checking it alone would judge it.
+pub fn counts_as_checks_do(model: Model<Text>, traces: [List<Event>]) -> Bool {
+  claim result
+
+  summary = model.summarize(traces, activity_of)
+  verdicts = traces.map(trace => model.check(trace, activity_of))
+  spec wrong_steps = traces.map(trace => model.first_wrong_step(trace.map(activity_of)))
+  prove every at, verdict in verdicts {
+    (verdict is :unfinished(_)) == (wrong_steps[at] is some(step) and step.to is none)
+  }
+
+  summary.fitting == verdicts.count(verdict => verdict is :fits)
+    and summary.unfinished == verdicts.count(verdict => verdict is :unfinished(_))
+    and summary.deviating == verdicts.count(verdict => verdict is :deviates(_))
+}
+
+// A trace's finding is at the place where checking it alone says that it went wrong.
+pub fn finds_where_checks_do(model: Model<Text>, traces: [List<Event>], position: Size) -> Bool {
+  require position < traces.size
+  claim result
+
+  activities = traces[position].map(activity_of)
+  at = match model.check(traces[position], activity_of) {
+    :fits => return true
+    :unfinished(_) => activities.size
+    :deviates(deviation) => deviation.at
+  }
+
+  model.summarize(traces, activity_of).findings.all(finding => {
+    finding.positions.has(position)
+      == (finding.step.from == activities.get(at - 1) and finding.step.to == activities.get(at))
+  })
+}

@@ -16,8 +16,35 @@ pub data Summary<Label: Owned> {
 // unfinished.
 pub data Finding<Label: Owned> { step: Step<Label>, positions: List<Int> }
 
+// Whether the positions are just those of the traces that went wrong at the step, in order, and
+// there are some.
+spec fn lists_all<Label: Key + Owned>(
+  positions: [Int],
+  step: Step<Label>,
+  wrong_steps: [Step<Label>?],
+) -> Bool {
+  positions.size > 0
+    and positions.strictly_sorted((a, b) => a < b)
+    and (every position in positions {
+      0 <= position < wrong_steps.size and wrong_steps[position] == step
+    })
+    and every position, wrong in wrong_steps {
+      if wrong == step { positions.has(position) }
+    }
+}
+
+// Whether `a` has more traces than `b`, or as many and an earlier first one.
+pub spec fn comes_before<Label: Key + Owned>(a: Finding<Label>, b: Finding<Label>) -> Bool {
+  a.positions.size > b.positions.size
+    or (a.positions.size == b.positions.size
+      and a.positions.size > 0
+      and a.positions[0] < b.positions[0])
+}
+
 // Sums up a log, given each trace's first wrong step, or none if it fits.
 pub fn summary_of<Label: Key + Copy + Owned>(wrong_steps: [Step<Label>?]) -> Summary<Label> {
+  claim result.fitting + result.unfinished + result.deviating == wrong_steps.size
+
   Summary {
     fitting: wrong_steps.count(wrong => wrong is none),
     unfinished: wrong_steps.count(wrong => wrong is some(step) and step.to is none),
@@ -27,8 +54,30 @@ pub fn summary_of<Label: Key + Copy + Owned>(wrong_steps: [Step<Label>?]) -> Sum
 }
 
 fn findings_of<Label: Key + Copy + Owned>(wrong_steps: [Step<Label>?]) -> List<Finding<Label>> {
+  claim every finding in result { lists_all(finding.positions, finding.step, wrong_steps) }
+
+  // Each step that went wrong has one finding.
+  claim result.all_distinct(finding => finding.step)
+  claim every wrong in wrong_steps {
+    if wrong is some(step) {
+      any finding in result { finding.step == step }
+    }
+  }
+
+  claim every later in 0..result.size {
+    every earlier in 0..later { not comes_before(result[later], result[earlier]) }
+  }
+
   var places = Map<Step<Label>, List<Int>>()
   for position, wrong in wrong_steps {
+    invariant every step, positions in places {
+      lists_all(positions, step, wrong_steps[..position])
+    }
+
+    invariant every done in wrong_steps[..position] {
+      if done is some(step) { places.has(step) }
+    }
+
     if wrong is some(step) { places.get_or_insert(step, []).push(position) }
   }
 
