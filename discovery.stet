@@ -3,6 +3,7 @@
 
 pub module
 
+import ./src/grouped { Grouped }
 import ./src/habits
 import ./src/mined { Mined }
 import ./src/noise { NoiseLevel }
@@ -86,7 +87,7 @@ pub fn discover_usual<Event, Label: Ordered + Key + Copy + Owned>(
   noise_level: Int,
 ) -> Usual<Label> fails BadNoiseLevel {
   level = NoiseLevel.of(noise_level) else fail BadNoiseLevel { level: noise_level }
-  noise.Sifted { kept, set_aside } = take noise.sift(traces, label_of, level)
+  noise.Sifted { kept, set_aside } = take noise.sift(Grouped.of(traces, label_of), level)
   Usual { model: discover(kept, label => copy label), set_aside }
 }
 

@@ -6,12 +6,91 @@ import ./tree { spelled }
 // A step that a trace takes, or that it has an activity never, once or more than once.
 pub type Habit<Label: Owned> = step(Step<Label>) | absent(Label) | once(Label) | repeated(Label)
 
+// The claims about noise rest on this definition and the next two.
+pub spec fn has_habit<Label: Key + Owned>(trace: [Label], habit: Habit<Label>) -> Bool {
+  match habit {
+    :step(step) => any at in 0..=trace.size {
+      step.from == trace.get(at - 1) and step.to == trace.get(at)
+    }
+    :absent(activity) => trace.count_of(activity) == 0
+    :once(activity) => trace.count_of(activity) == 1
+    :repeated(activity) => trace.count_of(activity) > 1
+  }
+}
+
+// A habit's count. Never having an activity that the whole log lacks has the highest count that
+// there can be, so it makes no difference to a score.
+pub spec fn count_in<Label: Key + Owned>(log: [List<Label>], habit: Habit<Label>) -> Int {
+  log.count(trace => has_habit(trace, habit))
+}
+
+// The lowest count among a trace's habits.
+pub spec fn score_in<Label: Key + Owned>(log: [List<Label>], trace: [Label]) -> Int {
+  claim every habit: Habit<Label> {
+    if has_habit(trace, habit) { result <= count_in(log, habit) }
+  }
+
+  claim any habit: Habit<Label> { has_habit(trace, habit) and result == count_in(log, habit) } by {
+    prove has_habit(trace, :step(Step { from: trace.get(-1), to: trace.get(0) }))
+  }
+
+  lowest_count(log, trace, log.size)
+}
+
+// The same, or `limit` if that's lower.
+spec fn lowest_count<Label: Key + Owned>(log: [List<Label>], trace: [Label], limit: Int) -> Int {
+  claim every habit: Habit<Label> {
+    if has_habit(trace, habit) { result <= count_in(log, habit) }
+  }
+
+  claim result <= limit
+  claim result == limit
+    or any habit: Habit<Label> { has_habit(trace, habit) and result == count_in(log, habit) }
+  decreases limit
+
+  if limit > 0
+      and any habit: Habit<Label> { has_habit(trace, habit) and count_in(log, habit) < limit } {
+    lowest_count(log, trace, limit - 1)
+  } else {
+    limit
+  }
+}
+
 // A trace's habits, except for its absent activities, which could be thousands.
 pub fn shown_by<Label: Key + Copy + Owned>(trace: [Label]) -> Set<Habit<Label>> {
+  claim every habit: Habit<Label> {
+    result.has(habit) == (has_habit(trace, habit) and habit is not :absent(_))
+  }
+
   var habits = Set<Habit<Label>>(), times = Map<Label, Int>()
-  for at in 0..=trace.size { habits.add(:step(step_to(trace, at))) }
-  for activity in trace { times.increment(activity) }
+  for at in 0..trace.size + 1 {
+    invariant every habit: Habit<Label> {
+      habits.has(habit)
+        == (habit is :step(step) and any done in 0..at {
+          step.from == trace.get(done - 1) and step.to == trace.get(done)
+        })
+    }
+
+    habits.add(:step(step_to(trace, at)))
+  }
+
+  for at, activity in trace {
+    invariant every _, count in times { count > 0 }
+    invariant every label: Label { (times.get(label) else 0) == trace[..at].count_of(label) }
+
+    times.increment(activity)
+  }
+
   for activity, count in times {
+    invariant every habit: Habit<Label> {
+      habits.has(habit)
+        == (has_habit(trace, habit) and match habit {
+          :step(_) => true
+          :absent(_) => false
+          :once(label) | :repeated(label) => not _rest.has(label)
+        })
+    }
+
     habits.add(if count == 1 { :once(activity) } else { :repeated(activity) })
   }
 

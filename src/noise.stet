@@ -1,5 +1,6 @@
 // Sets aside the traces with the rarest habits, as far as a noise level allows.
 
+import ./grouped { Grouped }
 import ./habits { Habit }
 import ./tally { Tally }
 
@@ -15,26 +16,16 @@ pub data SetAside<Label: Owned> { position: Int, score: Int, habits: List<Habit<
 // `kept` has each different trace that's left, and `set_aside` is in the log's order.
 pub data Sifted<Label: Owned> { kept: List<List<Label>>, set_aside: List<SetAside<Label>> }
 
-pub fn sift<Event, Label: Key + Copy + Owned>(
-  traces: [List<Event>],
-  label_of: fn(Event) -> Label,
+pub fn sift<Label: Key + Copy + Owned>(
+  grouped: Grouped<Label>,
   level: NoiseLevel,
 ) -> Sifted<Label> {
-  // Most logs repeat some traces many times, so each different one is only judged once.
-  var copies = Map<List<Label>, Int>(), variant_of = List<Int>()
-  for trace in traces {
-    variant = copies.position_or_insert(trace.map(label_of), 0)
-    copies.value_at(variant) += 1
-    variant_of.push(variant)
-  }
-
-  tally = Tally.of(copies)
-  variants = copies.keys()
-  scores = variants.map(trace => tally.score(trace))
-  cutoff = lowest_kept(variant_of.map(variant => scores[variant]), level)
+  tally = Tally.of(grouped)
+  scores = grouped.variants.map(trace => tally.score(trace))
+  cutoff = lowest_kept(grouped.variant_of.map(variant => scores[variant]), level)
 
   var kept = List<List<Label>>(), reasons = Map<Int, List<Habit<Label>>>()
-  for variant, trace in take variants {
+  for variant, trace in grouped.variants {
     if scores[variant] < cutoff {
       reasons[variant] = tally.rare_habits(trace, scores[variant])
     } else {
@@ -43,7 +34,7 @@ pub fn sift<Event, Label: Key + Copy + Owned>(
   }
 
   var set_aside = List<SetAside<Label>>()
-  for position, variant in variant_of {
+  for position, variant in grouped.variant_of {
     if reasons.get(variant) is some(habits) {
       set_aside.push(SetAside { position, score: scores[variant], habits })
     }

@@ -1,38 +1,138 @@
 // Counts the habits of a log, and scores its traces by them. The work for a trace follows its own
 // length, and not the number of activities in the log.
 
-import ./habits { Habit, shown_by }
+import ./grouped { Grouped }
+import ./habits { Habit, count_in, has_habit, score_in, shown_by }
 
 // `counts` has the habits that some trace shows. `absences` has each activity with the count of
 // never having it, from the lowest count to the highest.
-pub type Tally<Label: Key + Owned> { counts: Map<Habit<Label>, Int>, absences: List<(Label, Int)> }
+pub type Tally<Label: Key + Owned> {
+  pub readonly grouped: ProofOnly<Grouped<Label>>,
+  counts: Map<Habit<Label>, Int>,
+  absences: List<(Label, Int)>,
+}
+  claim every habit, count in @counts { count == count_in(@grouped.log(), habit) }
+  claim are_absences(@absences, @grouped.log())
 
-// `copies` has each different trace, and how many times it's in the log.
-pub fn Tally.of<Label: Key + Copy + Owned>(copies: Map<List<Label>, Int>) -> Tally<Label> {
-  var counts = Map<Habit<Label>, Int>(), present = Map<Label, Int>(), total = 0
-  for trace, number in copies {
-    total += number
-    for habit in shown_by(trace) {
-      counts.get_or_insert(habit, 0) += number
-      if habit is :once(activity) | :repeated(activity) {
-        present.get_or_insert(activity, 0) += number
-      }
+spec fn are_absences<Label: Key + Owned>(absences: [(Label, Int)], log: [List<Label>]) -> Bool {
+  absences.sorted((a, b) => a.1 < b.1)
+    and absences.all_distinct(absence => absence.0)
+    and (every absence in absences { absence.1 == count_in(log, :absent(absence.0)) })
+    and every activity: Label {
+      count_in(log, :absent(activity)) == log.size
+        or any absence in absences { absence.0 == activity }
+    }
+}
+
+spec fn are_counts<Label: Key + Owned>(counts: Map<Habit<Label>, Int>, log: [List<Label>]) -> Bool {
+  (every habit, _ in counts { habit is not :absent(_) }) and every habit: Habit<Label> {
+    habit is :absent(_) or (counts.get(habit) else 0) == count_in(log, habit)
+  }
+}
+
+pub fn Tally.of<Label: Key + Copy + Owned>(grouped: Grouped<Label>) -> Tally<Label> {
+  claim identical(result.grouped, grouped)
+
+  counts = counts_of(grouped)
+  Tally {
+    grouped: proof_only(grouped),
+    absences: absences_of(counts, grouped.variant_of.size),
+    counts,
+  }
+}
+
+fn counts_of<Label: Key + Copy + Owned>(grouped: Grouped<Label>) -> Map<Habit<Label>, Int> {
+  claim are_counts(result, grouped.log())
+
+  var counts = Map<Habit<Label>, Int>()
+  for variant, trace in grouped.variants {
+    invariant every habit, _ in counts { habit is not :absent(_) }
+    invariant every habit: Habit<Label> {
+      habit is :absent(_) or (counts.get(habit) else 0) == count_before(grouped, variant, habit)
+    }
+
+    add_each(edit counts, shown_by(trace), grouped.copies[variant])
+    prove every habit: Habit<Label> {
+      count_before(grouped, variant + 1, habit)
+        == count_before(grouped, variant, habit)
+          + if has_habit(trace, habit) { grouped.copies[variant] } else { 0 }
     }
   }
 
-  var absences = present.map((activity, count) => (copy activity, total - count))
+  counts
+}
+
+spec fn count_before<Label: Key + Owned>(
+  grouped: Grouped<Label>,
+  end: Int,
+  habit: Habit<Label>,
+) -> Int {
+  grouped.variant_of.count(variant => variant < end and has_habit(grouped.variants[variant], habit))
+}
+
+fn add_each<T: Key + Copy + Owned>(edit counts: Map<T, Int>, items: Set<T>, number: Int) {
+  claim every item: T {
+    counts.get(item)
+      == if items.has(item) {
+        ((old counts).get(item) else 0) + number
+      } else {
+        (old counts).get(item)
+      }
+  }
+
+  for item in items { counts.get_or_insert(item, 0) += number }
+}
+
+fn absences_of<Label: Key + Copy + Owned>(
+  counts: Map<Habit<Label>, Int>,
+  total: Int,
+) -> List<(Label, Int)> {
+  claim result.sorted((a, b) => a.1 < b.1) and result.all_distinct(absence => absence.0)
+  claim every absence in result {
+    absence.1
+      == total - (counts.get(:once(absence.0)) else 0) - (counts.get(:repeated(absence.0)) else 0)
+  }
+
+  claim every activity: Label {
+    if counts.has(:once(activity)) or counts.has(:repeated(activity)) {
+      any absence in result { absence.0 == activity }
+    }
+  }
+
+  var lacking = Map<Label, Int>()
+  for habit, count in counts {
+    invariant every activity: Label {
+      (once, repeated) = (Habit<Label>.once(activity), Habit<Label>.repeated(activity))
+      has_once = counts.has(once) and not _rest.has(once)
+      has_repeated = counts.has(repeated) and not _rest.has(repeated)
+      lacking.has(activity) == (has_once or has_repeated)
+        and (lacking.get(activity) else total)
+          == total
+            - (if has_once { counts[once] } else { 0 })
+            - (if has_repeated { counts[repeated] } else { 0 })
+    }
+
+    if habit is :once(activity) | :repeated(activity) {
+      lacking.get_or_insert(activity, total) -= count
+    }
+  }
+
+  var absences = lacking.into_list()
   absences.sort_by_int(absence => absence.1)
-  Tally { counts, absences }
+  absences
 }
 
 // The lowest count among the habits of one of the log's traces.
 pub fn Tally.score<Label: Key + Copy + Owned>(self, trace: [Label]) -> Int {
+  claim result == score_in(@grouped.log(), trace)
+
   shown = shown_by(trace)
-  var lowest = Int.max_value()
-  for habit in shown { lowest = min(lowest, @counts[habit]) }
+  lowest = shown.map(habit => @counts[habit]).min() else panic("every trace has a step")
 
   // This only passes over activities that the trace has.
-  for (activity, count) in @absences {
+  for at, (activity, count) in @absences {
+    invariant every absence in @absences[..at] { not has_habit(trace, :absent(absence.0)) }
+
     if count >= lowest or is_absent(shown, activity) { return min(lowest, count) }
   }
 
@@ -45,9 +145,26 @@ pub fn Tally.rare_habits<Label: Key + Copy + Owned>(
   trace: [Label],
   limit: Int,
 ) -> List<Habit<Label>> {
+  claim result.all_distinct(habit => habit)
+  claim if limit < @grouped.log().size {
+    every habit: Habit<Label> {
+      result.has(habit) == (has_habit(trace, habit) and count_in(@grouped.log(), habit) <= limit)
+    }
+  }
+
   shown = shown_by(trace)
   var rare = shown.keys().filter(habit => @counts[habit] <= limit)
-  for (activity, count) in @absences {
+  for at, (activity, count) in @absences {
+    invariant rare.all_distinct(habit => habit)
+    invariant every habit: Habit<Label> {
+      rare.has(habit)
+        == (has_habit(trace, habit)
+          and count_in(@grouped.log(), habit) <= limit
+          and if habit is :absent(label) {
+            any absence in @absences[..at] { absence.0 == label }
+          })
+    }
+
     if count > limit { break }
     if is_absent(shown, activity) { rare.push(:absent(activity)) }
   }

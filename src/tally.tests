@@ -2,7 +2,8 @@ import ./steps { Step }
 
 // Each word is a trace, and each of its letters is an activity.
 fn tally_of(words: [(Str, Int)]) -> Tally<Char> {
-  Tally.of(Map.of(words, ((word, number)) => (word.char_list(), number)))
+  log = words.flat_map(((word, number)) => List.filled(number, word.char_list()))
+  Tally.of(Grouped.of(log, letter => letter))
 }
 
 test "repeated traces each count, and a trace counts once for a habit" {
