@@ -58,6 +58,10 @@ pub spec fn Model.allows(self, activities: [Label]) -> Bool {
   @mined.process.allows(@mined.alphabet.numbered(activities))
 }
 
+internal spec fn Usual.has_set_aside(self, position: Int) -> Bool {
+  any trace in @set_aside { trace.position == position }
+}
+
 // Discovers a model of the traces. `label_of` says which activity an event is.
 pub fn discover<Event, Label: Ordered + Key + Copy + Owned>(
   traces: [List<Event>],
@@ -86,6 +90,34 @@ pub fn discover_usual<Event, Label: Ordered + Key + Copy + Owned>(
   label_of: fn(Event) -> Label,
   noise_level: Int,
 ) -> Usual<Label> fails BadNoiseLevel {
+  spec log = Grouped.of(traces, label_of).log()
+
+  claim terminates
+  claim fails == not (0 <= noise_level <= 99)
+  claim if succeeds { result.set_aside.size * 100 <= noise_level * traces.size }
+
+  // Just the traces with the lowest scores are set aside, and the model replays all the others.
+  claim if succeeds {
+    every position, trace in log {
+      noise.is_noise(log, noise_level, trace) == result.has_set_aside(position)
+        and (result.has_set_aside(position) or result.model.allows(trace))
+    }
+  }
+
+  claim if succeeds {
+    result.set_aside.strictly_sorted((a, b) => a.position < b.position)
+      and every trace in result.set_aside { trace.is_explained(log) }
+  }
+
+  // Its activities are just those of the traces that are left.
+  claim if succeeds {
+    every label: Label {
+      result.model.activities().has(label) == any trace in log {
+        trace.has(label) and not noise.is_noise(log, noise_level, trace)
+      }
+    }
+  }
+
   level = NoiseLevel.of(noise_level) else fail BadNoiseLevel { level: noise_level }
   noise.Sifted { kept, set_aside } = take noise.sift(Grouped.of(traces, label_of), level)
   Usual { model: discover(kept, label => copy label), set_aside }

@@ -3,7 +3,7 @@
 // Generic code is proved for the types that it's given, so these use a record for an event and text
 // for its label.
 
-import ./discovery { Model, Run, discover }
+import ./discovery { Model, Run, discover, discover_usual }
 import ./src/variants { variants_of }
 
 pub data Event { activity: Text, time: Int }
@@ -136,4 +136,14 @@ pub fn finds_where_checks_do(model: Model<Text>, traces: [List<Event>], position
     finding.positions.has(position)
       == (finding.step.from == activities.get(at - 1) and finding.step.to == activities.get(at))
   })
+}
+
+// At a noise level, the model replays every trace that wasn't set aside.
+pub fn replays_what_is_left(traces: [List<Event>], level: Int, position: Size) -> Bool {
+  require position < traces.size
+  claim if succeeds { result }
+
+  usual = discover_usual(traces, activity_of, level)
+  usual.set_aside.any(trace => trace.position == position)
+    or usual.model.accepts(traces[position], activity_of)
 }
