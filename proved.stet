@@ -4,6 +4,8 @@
 // for its label.
 
 import ./discovery { Model, Run, discover, discover_usual }
+import ./src/habits { new_name, score_in }
+import ./src/noise { is_noise }
 import ./src/variants { variants_of }
 
 pub data Event { activity: Text, time: Int }
@@ -146,4 +148,48 @@ pub fn replays_what_is_left(traces: [List<Event>], level: Int, position: Size) -
   usual = discover_usual(traces, activity_of, level)
   usual.set_aside.any(trace => trace.position == position)
     or usual.model.accepts(traces[position], activity_of)
+}
+
+// Whether a trace is set aside doesn't depend on the order of the log. `discover_usual` claims to
+// set aside just the traces that `is_noise` picks.
+pub proof fn noise_ignores_order(
+  log: [List<Text>],
+  shuffled: [List<Text>],
+  level: Int,
+  trace: [Text],
+) {
+  require is_permutation(log, shuffled)
+  claim is_noise(log, level, trace) == is_noise(shuffled, level, trace)
+
+  habits.scores_ignore_order(log, shuffled, trace)
+  prove every other in log { score_in(log, other) == score_in(shuffled, other) } by {
+    habits.scores_ignore_order(log, shuffled, other)
+  }
+}
+
+// Nor does it depend on the activities' names, so long as different ones stay different.
+pub proof fn noise_ignores_names(
+  log: [List<Text>],
+  other: [List<Text>],
+  level: Int,
+  names: Map<Text, Text>,
+  old_names: Map<Text, Text>,
+) {
+  require every name: Text {
+    new_name(old_names, new_name(names, name)) == name
+      and new_name(names, new_name(old_names, name)) == name
+  }
+
+  require habits.is_renamed(log, other, names)
+  claim every position, trace in log {
+    is_noise(log, level, trace) == is_noise(other, level, other[position])
+  }
+
+  prove habits.is_renamed(other, log, old_names)
+  prove every position, trace in log {
+    score_in(log, trace) == score_in(other, other[position])
+  } by {
+    habits.renaming_raises_no_score(log, other, names, position)
+    habits.renaming_raises_no_score(other, log, old_names, position)
+  }
 }

@@ -1,5 +1,7 @@
 // What a trace is judged by, when nearly every trace as a whole is unique.
 
+part proofs/habits
+
 import ./steps { Step, step_to }
 import ./tree { spelled }
 
