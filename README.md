@@ -32,10 +32,12 @@ demo/main.stet maps a hospital's patient pathways, and follows a patient as the 
 | Call | What it gives |
 |-|-|
 | `discover(traces, label_of)` | A `Model`. A label is any ordered value but a float, such as a Text, an Int or a tuple. For a variant, return its `name` as a Text. |
+| `discover_usual(traces, label_of, noise_level)` | A `Usual`, with the `model` of the usual traces and those that were `set_aside`. It fails with `BadNoiseLevel` unless the level is from 0 to 99. |
 | `model.tree()` | A `Tree` to match on. `"{tree}"` prints it on one line, and `tree.outline()` on several. |
 | `model.activities()` | The labels that the traces had, in order. |
 | `model.accepts(trace, label_of)` | Whether the trace is a complete run. |
 | `model.check(trace, label_of)` | `:fits`, `:unfinished` with a shortest way to finish, or `:deviates` with the first wrong event's position and what was expected there. |
+| `model.summarize(traces, label_of)` | A `Summary`, with how many traces are `fitting`, `unfinished` and `deviating`, and its `findings`. |
 | `model.start()` | A `Run`, with `step(activity)`, `next_activities()`, `can_finish()` and `completion()`. |
 
 | A tree | What it does |
@@ -45,6 +47,59 @@ demo/main.stet maps a hospital's patient pathways, and follows a patient as the 
 | `:choice(children)` | Exactly one child |
 | `:concurrent(children)` | All the children, interleaved in any way |
 | `:loop(body, way_back)` | The body, and then any number of times the way back and the body again |
+
+## From a noisy log to its findings
+`discover` honors every trace, so a few slips can make its model very loose. `discover_usual` first
+sets aside the traces with the rarest habits. Its noise level is the most that may go, as a whole
+percentage of the traces.
+
+```stet
+import local/discovery
+
+fn itself(step: Text) -> Text { step }
+
+fn stay(steps: Str) -> List<Text> { steps.words().map(step => copy step) }
+
+fn main() {
+  var stays = List.filled(18, stay("register triage treat discharge"))
+  stays.push(stay("register treat triage discharge"))
+  stays.push(stay("register triage"))
+
+  usual = discovery.discover_usual(stays, itself, noise_level: 10)
+  Console.print("{usual.model.tree()}")
+  for trace in usual.set_aside { Console.print("{trace}") }
+  Console.print("{usual.model.summarize(stays, itself)}")
+}
+```
+```text
+sequence(register, triage, treat, discharge)
+trace 18 has score 1, for the step from register to treat, the step from treat to triage, the step from triage to discharge
+trace 19 has score 1, for the step from triage to the end, never treat, never discharge
+18 fitting, 1 unfinished, 1 deviating
+1 trace went from register to treat, at position 18
+1 trace went from triage to the end, at position 19
+```
+
+A trace's habits are the steps that it takes, and whether it has each of the log's activities never,
+once or more than once. A habit's count is how many traces have it, and a trace's score is the lowest
+count among its habits. The traces with the lowest score go first, then those with the next, until a
+score would take the total over the level. Traces with equal scores all go or all stay, so at level 9
+both slips above stay in.
+
+| To inspect | What it holds |
+|-|-|
+| `SetAside` | The trace's `position`, its `score`, and each of its `habits` with that count. They come in the log's order, and positions count from 0. |
+| `Habit` | `:step(step)`, `:absent(label)`, `:once(label)` or `:repeated(label)` |
+| `Step` | `from` an activity, or none for the beginning, and `to` an activity, or none for the end |
+| `Finding` | The `step` at which some traces first went wrong, and their `positions`. Findings with more traces come first, and ties go by their first position. |
+
+Rare isn't the same as wrong:
+- A slip with only common habits stays in, and loosens the model. If patients have a ct or an xray,
+  either before or after their bloods, then `ct bloods xray` has no habit that's rare.
+- A rare but proper path may go, even from a log with no slips at all. So read what was set aside.
+- The model is an ordinary one of the traces that are left. It has only their activities, and it may
+  well accept a trace that was set aside.
+- Shuffling the traces or repeating the whole log gives the same tree. Repeating only some may not.
 
 ## How it mines
 It looks at which activities directly follow which, splits them into a choice, a sequence, concurrent
@@ -72,43 +127,55 @@ This has limits:
 - The log has to show the overlap. If `treat` was never seen both just before and just after `bill`,
   it stays in bill's branch, even if it always lies between two reviews.
 
-The model often allows runs that nobody recorded. A trace that was seen once counts as much as any
-other, so noise can make the model very loose. Filter out the traces that you don't believe first.
+The model often allows runs that nobody recorded. To the miner, a trace that was seen once counts as
+much as any other.
 
 A million noisy events of 30 activities take about 0.3 s to mine and as long to replay. Both slow
 down as the tree gets deeper: 2.5 million of 600 activities take about 8 s and 4 s. bench/main.stet
 has these logs. Mining takes the square of the number of activities if each adds a level to the tree:
-three shuffles of 1,000 activities take 2 s, and of 2,000 take 7 s.
+three shuffles of 1,000 activities take 2 s, and of 2,000 take 7 s. Discovering with a noise level and
+summing up the log take up to about three times as long as mining and replaying it.
 
 ## What's proved
-- The model replays every trace that it was given, including empty ones.
+- The model from `discover` replays every trace that it was given, including empty ones.
 - It can't deadlock. After any steps that a `Run` took, its `completion()` makes a trace that the
   model accepts, and no completion is shorter.
-- Shuffling or repeating the traces gives the same model.
+- Shuffling or repeating the traces gives `discover` the same model.
 - A trace is accepted exactly when the `Tree` from `tree()` allows it, as `Tree.allows` in
   src/tree.stet defines that. `accepts`, `:fits` and a `Run` all agree on it, and
   `next_activities()` has just the activities that `step` would take.
-- Each activity of the traces is in the tree exactly once, and no other is in it.
+- Each activity of the traces is in the tree exactly once, and no other is in it. With a noise level,
+  those are the traces that are left.
 - `:unfinished` gives an ending that finishes the trace, and no ending is shorter.
 - `:deviates` is at the first wrong event: an accepted trace begins with the events before it, and
   none goes on with that one. It expects just the activities that an accepted trace could have there.
-- `discover`, `tree()`, `accepts` and `check` come to an end, on any log or trace.
+- A noise level is refused exactly when it isn't from 0 to 99. At a level of p, no more than p percent
+  of the traces are set aside, and the model replays every other one.
+- A trace is set aside exactly when those that score no higher than it does are within the level, as
+  src/habits.stet defines a score. That depends on neither the log's order nor the activities' names.
+- The traces set aside are in the log's order. Each has its score, and every habit of it with that
+  count, once each.
+- A summary counts each trace once, as `check` would judge it. Each trace that doesn't fit is in
+  exactly one finding, at the place where `check` says that it went wrong, and no other trace is in
+  any. The findings and their positions are in order.
+- `discover`, `discover_usual`, `tree()`, `accepts`, `check` and `summarize` come to an end, on any log
+  or trace.
 - `accepts`, `check` and a `Run`'s methods don't panic, unless a very deep tree uses up the stack.
 
 Where the proofs stop:
 - They're checked for Text labels (proved.stet), and a `label_of` that reads a field. Yours has to
   return too.
-- What they say of a result is about calls that return. For `discover` and `tree()`, an end could be
-  a panic.
+- What they say of a result is about calls that return. For `discover`, `discover_usual`,
+  `summarize` and `tree()`, an end could be a panic.
 - They don't cover time, or running out of memory.
 - The search for a choice, a sequence, concurrent branches or a loop isn't proved. What it proposes
   is checked on every call, by proved code. A split that would put an activity in two parts, lose
   one or make no progress is dropped, and the miner goes on to the next kind.
 
 ## What's only tested
-- That `discover` and `tree()` don't panic, unless the tree is too deep for the stack. By hand,
-  30,000 nested loops were mined, printed and replayed, and 60,000 made `discover` panic. Built as
-  JavaScript, 800 worked and 1,600 panicked.
+- That `discover`, `discover_usual`, `summarize` and `tree()` don't panic, unless the tree is too deep
+  for the stack. By hand, 30,000 nested loops were mined, printed and replayed, and 60,000 made
+  `discover` panic. Built as JavaScript, 800 worked and 1,600 panicked.
 - That the tree is a good one. Random trees of up to 16 activities, with skips and loops, are
   rediscovered from their runs, and so are loops of one or two stages beside other branches, under
   random names. That leaves out shapes that may come back looser, such as concurrent branches that
@@ -116,6 +183,13 @@ Where the proofs stop:
   activities, and the fallbacks are tried on examples.
 - That an activity is in the branch that the traces show. That's compared with a plain reading of
   the rules above, on up to nine activities.
+- That a noise level gives just the model that `discover` gives for the traces that are left, and the
+  same one when the log is shuffled or repeated as a whole.
+- That a noise level finds the usual process. From 5,000 hospital stays with 100 slips, the model at
+  level 5 accepts at least 99% of fresh stays, and refuses at least 95% of wrong ones.
+- That a noise level and a summary take at most five times as long as mining and replay, with up to
+  5,000 activities (test/noise_speed.stet).
+- How habits, the traces set aside and summaries print.
 - How a tree prints, that nested sequences, choices and concurrent nodes are merged, and that
   nothing is made optional twice. A tree may still have a loop that adds nothing.
 - That lists of activities are in order and have no repeats.

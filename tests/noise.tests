@@ -124,3 +124,16 @@ test "a level outside 0 to 99 is refused" {
 
   panic("the level was taken")
 }
+
+test "a slip with only common habits stays in" {
+  log = log_of([
+    (10, "ct bloods"),
+    (10, "bloods ct"),
+    (10, "xray bloods"),
+    (10, "bloods xray"),
+    (1, "ct bloods xray"),
+  ])
+
+  usual = discover_usual(log, itself, 10)
+  expect usual.set_aside.is_empty() and usual.model.accepts(log[40], itself)
+}
