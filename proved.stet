@@ -190,6 +190,8 @@ pub proof fn noise_ignores_names(
     score_in(log, trace) == score_in(other, other[position])
   } by {
     habits.renaming_raises_no_score(log, other, names, position)
+
+    // Naming them back raises none either, so the scores are equal.
     habits.renaming_raises_no_score(other, log, old_names, position)
   }
 }

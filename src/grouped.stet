@@ -30,6 +30,7 @@ pub fn Grouped.of<Label: Key + Copy + Owned, Event>(
       seen.value_at(variant) > 0 and seen.value_at(variant) == variant_of.count_of(variant)
     }
 
+    // A new variant gets the next number, which no position has yet.
     prove variant_of.count_of(seen.size) == 0
     variant = seen.position_or_insert(trace.map(label_of), 0)
     seen.value_at(variant) += 1

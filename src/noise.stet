@@ -120,11 +120,6 @@ proof fn noise_is_below<Label: Key + Owned>(
   claim every trace in log {
     is_noise(log, level, trace) == (score_in(log, trace) < cutoff)
   }
-
-  prove every position, trace in log {
-    log.count(other => score_in(log, other) <= score_in(log, trace))
-      == scores.count(score => score <= scores[position])
-  }
 }
 
 // The first score that would take the total over the level. Every lower one is set aside.

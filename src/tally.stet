@@ -5,7 +5,7 @@ import ./grouped { Grouped }
 import ./habits { Habit, count_in, has_habit, score_in, shown_by }
 
 // `counts` has the habits that some trace shows. `absences` has each activity with the count of
-// never having it, from the lowest count to the highest.
+// never having it, from the lowest count to the highest. `grouped` is only there for the claims.
 pub type Tally<Label: Key + Owned> {
   pub readonly grouped: ProofOnly<Grouped<Label>>,
   counts: Map<Habit<Label>, Int>,
@@ -46,22 +46,17 @@ fn counts_of<Label: Key + Copy + Owned>(grouped: Grouped<Label>) -> Map<Habit<La
 
   var counts = Map<Habit<Label>, Int>()
   for variant, trace in grouped.variants {
-    invariant every habit, _ in counts { habit is not :absent(_) }
     invariant every habit: Habit<Label> {
       habit is :absent(_) or (counts.get(habit) else 0) == count_before(grouped, variant, habit)
     }
 
     add_each(edit counts, shown_by(trace), grouped.copies[variant])
-    prove every habit: Habit<Label> {
-      count_before(grouped, variant + 1, habit)
-        == count_before(grouped, variant, habit)
-          + if has_habit(trace, habit) { grouped.copies[variant] } else { 0 }
-    }
   }
 
   counts
 }
 
+// A habit's count among the traces whose variant comes before `end`.
 spec fn count_before<Label: Key + Owned>(
   grouped: Grouped<Label>,
   end: Int,

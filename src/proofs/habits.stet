@@ -9,8 +9,6 @@ pub proof fn scores_ignore_order<Label: Key + Owned>(
 ) {
   require is_permutation(log, other)
   claim score_in(log, trace) == score_in(other, trace)
-
-  prove every habit: Habit<Label> { count_in(log, habit) == count_in(other, habit) }
 }
 
 pub spec fn new_name<Label: Key + Owned>(names: Map<Label, Label>, label: Label) -> Label {
