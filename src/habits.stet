@@ -64,7 +64,7 @@ pub fn shown_by<Label: Key + Copy + Owned>(trace: [Label]) -> Set<Habit<Label>> 
     result.has(habit) == (has_habit(trace, habit) and habit is not :absent(_))
   }
 
-  var habits = Set<Habit<Label>>(), times = Map<Label, Int>()
+  var habits = Set<Habit<Label>>()
   for at in 0..trace.size + 1 {
     invariant every habit: Habit<Label> {
       habits.has(habit)
@@ -73,16 +73,10 @@ pub fn shown_by<Label: Key + Copy + Owned>(trace: [Label]) -> Set<Habit<Label>> 
         })
     }
 
-    habits.add(:step(step_to(trace, at)))
+    habits.put(:step(step_to(trace, at)))
   }
 
-  for at, activity in trace {
-    invariant every _, count in times { count > 0 }
-    invariant every label: Label { (times.get(label) else 0) == trace[..at].count_of(label) }
-
-    times.increment(activity)
-  }
-
+  times = times_in(trace)
   for activity, count in times {
     invariant every habit: Habit<Label> {
       habits.has(habit)
@@ -93,10 +87,31 @@ pub fn shown_by<Label: Key + Copy + Owned>(trace: [Label]) -> Set<Habit<Label>> 
         })
     }
 
-    habits.add(if count == 1 { :once(activity) } else { :repeated(activity) })
+    habits.put(having(activity, count))
   }
 
   habits
+}
+
+// How many times the trace has each of its activities.
+pub fn times_in<Label: Key + Copy + Owned>(trace: [Label]) -> Map<Label, Int> {
+  claim every _, count in result { count > 0 }
+  claim every label: Label { (result.get(label) else 0) == trace.count_of(label) }
+
+  var times = Map<Label, Int>()
+  for at, activity in trace {
+    invariant every _, count in times { count > 0 }
+    invariant every label: Label { (times.get(label) else 0) == trace[..at].count_of(label) }
+
+    times.increment(activity)
+  }
+
+  times
+}
+
+// The habit of a trace that has an activity `count` times, which is at least once.
+pub fn having<Label: Copy + Owned>(activity: Label, count: Int) -> Habit<Label> {
+  if count == 1 { :once(activity) } else { :repeated(activity) }
 }
 
 pub Habit<Label: Owned + Shown> is Shown {

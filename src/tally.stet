@@ -2,7 +2,8 @@
 // length, and not the number of activities in the log.
 
 import ./grouped { Grouped }
-import ./habits { Habit, count_in, has_habit, score_in, shown_by }
+import ./habits { Habit, count_in, has_habit, having, score_in, shown_by, times_in }
+import ./steps { Step, step_to }
 
 // `counts` has the habits that some trace shows. `absences` has each activity with the count of
 // never having it, from the lowest count to the highest. `grouped` is only there for the claims.
@@ -121,14 +122,55 @@ fn absences_of<Label: Key + Copy + Owned>(
 pub fn Tally.score<Label: Key + Copy + Owned>(self, trace: [Label]) -> Int {
   claim result == score_in(@grouped.log(), trace)
 
-  shown = shown_by(trace)
-  lowest = shown.map(habit => @counts[habit]).min() else panic("every trace has a step")
+  times = times_in(trace)
+  var lowest = @lowest_step_count(trace)
+  for activity, count in times {
+    invariant any habit: Habit<Label> {
+      has_habit(trace, habit) and lowest == count_in(@grouped.log(), habit)
+    }
+
+    invariant every habit: Habit<Label> {
+      is_done =
+        habit is :step(_) or (habit is :once(label) | :repeated(label) and not _rest.has(label))
+      if has_habit(trace, habit) and is_done { lowest <= count_in(@grouped.log(), habit) }
+    }
+
+    lowest = min(lowest, @counts[having(activity, count)])
+  }
 
   // This only passes over activities that the trace has.
   for at, (activity, count) in @absences {
     invariant every absence in @absences[..at] { not has_habit(trace, :absent(absence.0)) }
 
-    if count >= lowest or is_absent(shown, activity) { return min(lowest, count) }
+    if count >= lowest or not times.has(activity) { return min(lowest, count) }
+  }
+
+  lowest
+}
+
+// A step that's taken twice does no harm here, so this saves the time of making a set of them.
+fn Tally.lowest_step_count<Label: Key + Copy + Owned>(self, trace: [Label]) -> Int {
+  claim any step: Step<Label> {
+    has_habit(trace, :step(step)) and result == count_in(@grouped.log(), :step(step))
+  }
+
+  claim every step: Step<Label> {
+    if has_habit(trace, :step(step)) { result <= count_in(@grouped.log(), :step(step)) }
+  }
+
+  var lowest = @counts[:step(step_to(trace, trace.size))]
+  for at in 0..trace.size {
+    invariant every step: Step<Label> {
+      is_done = any done in 0..=trace.size {
+        (done < at or done == trace.size)
+          and step.from == trace.get(done - 1)
+          and step.to == trace.get(done)
+      }
+
+      if is_done { lowest <= count_in(@grouped.log(), :step(step)) }
+    }
+
+    lowest = min(lowest, @counts[:step(step_to(trace, at))])
   }
 
   lowest
@@ -148,7 +190,7 @@ pub fn Tally.rare_habits<Label: Key + Copy + Owned>(
   }
 
   shown = shown_by(trace)
-  var rare = shown.keys().filter(habit => @counts[habit] <= limit)
+  var rare = shown.filter_map(habit => if @counts[habit] <= limit { copy habit } else { none })
   for at, (activity, count) in @absences {
     invariant rare.all_distinct(habit => habit)
     invariant every habit: Habit<Label> {
