@@ -33,35 +33,34 @@ fn cpu_micros() -> Int {
   user + system
 }
 
-// The fastest of three runs, since a busy machine can slow any one of them.
-fn micros_for(work: fn()) -> Int {
-  var fastest = Int.max_value()
-  for _ in 0..3 {
-    start = cpu_micros()
-    work()
-    fastest = min(fastest, cpu_micros() - start)
-  }
+fn plain_micros(log: [List<Text>]) -> Int {
+  start = cpu_micros()
+  model = discover(log, itself)
+  if not log.all(trace => model.accepts(trace, itself)) { panic("a trace wasn't replayed") }
+  cpu_micros() - start
+}
 
-  fastest
+fn micros_at(level: Int, log: [List<Text>]) -> Int {
+  start = cpu_micros()
+  usual = discover_usual(log, itself, level) catch _ { panic("the level was refused") }
+  summary = usual.model.summarize(log, itself)
+  if summary.fitting < log.size - usual.set_aside.size { panic("a trace wasn't replayed") }
+  cpu_micros() - start
 }
 
 fn main() -> u8 {
   var is_fine = true
   for shape in Shape.all {
     log: List<List<Text>> = log_of(shape).map(trace => trace.map(number => "activity {number}"))
-    plain = micros_for(() => {
-      model = discover(log, itself)
-      if not log.all(trace => model.accepts(trace, itself)) { panic("a trace wasn't replayed") }
-    })
-
     for level in [0, 5, 99] {
-      with_level = micros_for(() => {
-        usual = discover_usual(log, itself, level) catch _ { panic("the level was refused") }
-        summary = usual.model.summarize(log, itself)
-        if summary.fitting < log.size - usual.set_aside.size { panic("a trace wasn't replayed") }
-      })
+      // The two take turns, so that a busy spell of the machine slows both of them.
+      var plain = 0, with_level = 0
+      for _ in 0..3 {
+        plain += plain_micros(log)
+        with_level += micros_at(level, log)
+      }
 
-      Console.print("{shape}: {with_level / 1000} ms at level {level}, against {plain / 1000} ms")
+      Console.print("{shape}: {with_level / 3000} ms at level {level}, against {plain / 3000} ms")
       if with_level > max_slowdown * plain { is_fine = false }
     }
   }
