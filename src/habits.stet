@@ -99,12 +99,7 @@ pub fn times_in<Label: Key + Copy + Owned>(trace: [Label]) -> Map<Label, Int> {
   claim every label: Label { (result.get(label) else 0) == trace.count_of(label) }
 
   var times = Map<Label, Int>()
-  for at, activity in trace {
-    invariant every _, count in times { count > 0 }
-    invariant every label: Label { (times.get(label) else 0) == trace[..at].count_of(label) }
-
-    times.increment(activity)
-  }
+  for activity in trace { times.increment(activity) }
 
   times
 }
