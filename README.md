@@ -158,8 +158,8 @@ summing up the log take up to about three times as long as mining and replaying 
 - A summary counts each trace once, as `check` would judge it. Each trace that doesn't fit is in
   exactly one finding, at the place where `check` says that it went wrong, and no other trace is in
   any. The findings and their positions are in order.
-- `discover`, `discover_usual`, `tree()`, `accepts`, `check` and `summarize` come to an end, on any log
-  or trace.
+- `discover`, `discover_usual`, `tree()`, `accepts`, `check` and `summarize` come to an end, on any
+  log or trace.
 - `accepts`, `check` and a `Run`'s methods don't panic, unless a very deep tree uses up the stack.
 
 Where the proofs stop:
