@@ -1,7 +1,12 @@
 # Notes
 
 ## Open questions about the spec
-None.
+- What should withdrawing an activity that every accepted trace has, such as register, give? By
+  rule 10 the new model would accept nothing, so its runs would be stuck from the start, against
+  rule 2. Taking the step out of its sequence would accept new traces, against rule 10. For now it's
+  refused, with a failure that names the activity.
+- Should withdrawing ward from `choice(sequence(admit, ward, release), discharge)` take admit and
+  release with it? For now it does, since rules 2 and 10 leave them no place in the tree.
 
 ## Rules that must always hold
 1. The model replays every trace that I gave it, even an empty one. With a noise level, see rule 7.
@@ -10,7 +15,8 @@ None.
    shuffling them and for repeating the whole log.
 4. A new trace is accepted exactly when the tree that I'm shown allows it.
 5. Short of running out of stack, I get a tree for any log, and each of my activities is in it
-   exactly once. With a noise level, those are the activities of the traces that are left.
+   exactly once. With a noise level, those are the activities of the traces that are left. After a
+   withdrawal, they're those of the traces that are still accepted.
 6. Where my traces show which branch an activity belongs to, it's in that branch, whatever the
    activities are named. They have to show the overlap: an activity that wasn't seen to overlap with
    a branch stays where it is, and isn't parted from that branch.
@@ -19,6 +25,8 @@ None.
 8. Whether a trace is set aside never depends on the order of my log or on the activities' names.
 9. A summary counts each trace once, just as checking it alone would judge it, and each trace that
    doesn't fit is in exactly one finding.
+10. When I withdraw an activity, the new model accepts just those traces that the old one accepts
+    and that don't have it.
 
 ## Other rules
 - A log with no traces gives the tree that does nothing, as a log of empty traces does.
@@ -32,6 +40,12 @@ None.
 - Neighboring stages of a sequence that are only ever skipped together are optional together.
 - A sequence, a choice or a concurrent node never has a child of its own kind, and what can already
   be skipped isn't made optional again.
+- A withdrawal leaves the rest of the tree as it was, and as tidy as a discovered one. No sequence,
+  choice or concurrent node has just one child or a skip that adds nothing. A loop that has lost its
+  way back becomes its body, a loop of nothing but skips becomes a skip, and a silent loop straight
+  around another is dropped.
+- Withdrawing an activity that the model doesn't list is refused, even if an earlier withdrawal took
+  it out.
 - Activities that were put together count as one branch for the others. So what always comes between
   some open and some close goes with that pair. A branch that was made by the rule for what the
   traces don't settle draws in nothing more.
