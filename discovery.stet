@@ -12,6 +12,7 @@ import ./src/steps { step_to }
 import ./src/summary
 import ./src/tree
 import ./src/variants { variants_of }
+import ./src/withdrawal
 
 pub type Tree<Label: Owned> = tree.Tree<Label>
 pub type Run<Label: Key + Owned> = run.Run<Label>
@@ -21,6 +22,7 @@ pub type SetAside<Label: Owned> = noise.SetAside<Label>
 pub type BadNoiseLevel = noise.BadNoiseLevel
 pub type Summary<Label: Owned> = summary.Summary<Label>
 pub type Finding<Label: Owned> = summary.Finding<Label>
+pub type CannotWithdraw<Label: Owned> = withdrawal.CannotWithdraw<Label>
 
 // A process tree that was discovered from traces.
 pub type Model<Label: Key + Owned> { mined: Mined<Label> }
@@ -123,7 +125,15 @@ pub fn discover_usual<Event, Label: Ordered + Key + Copy + Owned>(
   Usual { model: discover(kept, label => copy label), set_aside }
 }
 
-// The activities that the model's traces had, in order.
+// Returns a model of just the accepted traces that don't have the activity. Any other activity that
+// only came in traces with it goes too.
+pub fn Model.withdraw<Label: Key + Copy + Owned>(self, activity: Label) -> Model<Label>
+    fails CannotWithdraw<Label> {
+  if not @activities().has(activity) { fail :unknown(activity) }
+  Model { mined: @mined.without(activity) else fail :required(activity) }
+}
+
+// The activities in the model's tree, in order.
 pub fn Model.activities(self) -> [Label] { @mined.activities }
 
 // The model as a tree to inspect or print. Each activity is in it once.

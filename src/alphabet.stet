@@ -58,6 +58,8 @@ fn Alphabet.new<Label: Key + Copy + Owned>(
   Alphabet { labels, numbers, ranks }
 }
 
+pub fn Alphabet.has(self, label: Label) -> Bool { @numbers.has(label) }
+
 pub fn Alphabet.number_of(self, label: Label) -> Int {
   claim every number, own in @labels { (result == number) == (label == own) }
 

@@ -5,6 +5,7 @@ import ./logs { Log, occurs }
 import ./miner
 import ./process { Process }
 import ./renumbering
+import ./withdrawal
 
 // `activities` has the labels in their own order, and the alphabet numbers them in the leaves'.
 pub type Mined<Label: Key + Owned> {
@@ -41,4 +42,12 @@ pub fn Mined.of<Label: Ordered + Key + Copy + Owned>(variants: [List<Label>]) ->
   prove every number: Int { occurs(log, number) == (0 <= number < alphabet.labels.size) }
   (process, by_leaf) = take renumbering.in_leaf_order(miner.mine(log), alphabet)
   Mined { activities: alphabet.labels, alphabet: Frozen.of(by_leaf), process }
+}
+
+// Keeps the runs that don't have the label, and just their activities. It's none if there are none.
+pub fn Mined.without<Label: Key + Copy + Owned>(self, label: Label) -> Mined<Label>? {
+  rest = try withdrawal.without(@process, @alphabet.number_of(label))
+  (process, by_leaf) = take renumbering.in_leaf_order(rest, @alphabet)
+  activities = @activities.filter(own => by_leaf.has(own))
+  Mined { activities, alphabet: Frozen.of(by_leaf), process }
 }

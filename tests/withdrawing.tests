@@ -1,0 +1,137 @@
+// Withdraws activities from a hospital's model, and from a few small ones.
+
+import discovery { CannotWithdraw, Deviation, Finding, Model, Step, Summary, Verdict, discover }
+
+fn itself(activity: Text) -> Text { activity }
+
+fn trace_of(line: Str) -> List<Text> { line.words().map(word => copy word) }
+
+fn model_of(lines: [Str]) -> Model<Text> { discover(lines.map(trace_of), itself) }
+
+fn verdict(model: Model<Text>, line: Str) -> Verdict<Text> { model.check(trace_of(line), itself) }
+
+fn deviates(at: Size, expected: Str) -> Verdict<Text> {
+  :deviates(Deviation { at, expected: trace_of(expected) })
+}
+
+fn hospital() -> Model<Text> {
+  var stays = List<List<Text>>()
+  for scan in ["ct", "xray", ""] {
+    for tests in ["{scan} bloods results", "bloods {scan} results", "bloods results {scan}"] {
+      for care in ["review", "review treat review"] {
+        for ending in [
+          "admit ward release",
+          "admit ward release bill",
+          "discharge",
+          "discharge bill",
+        ] {
+          stays.push(trace_of("register triage {tests} {care} {ending}"))
+        }
+      }
+    }
+  }
+
+  discover(stays, itself)
+}
+
+// The hospital's tree as it prints, with any of these parts changed.
+fn hospital_tree(
+  tests: Str = "concurrent(sequence(bloods, results), choice(ct, xray, skip))",
+  care: Str = "loop(review, treat)",
+  ending: Str = "choice(sequence(admit, ward, release), discharge)",
+) -> Text {
+  "sequence(register, triage, {tests}, {care}, {ending}, choice(bill, skip))"
+}
+
+test "a withdrawn alternative deviates, and the old model stays as it was" {
+  before = hospital()
+  model = before.withdraw("ct")
+  expect "{model.tree()}"
+    == hospital_tree(tests: "concurrent(sequence(bloods, results), choice(xray, skip))")
+  expect model.activities() == before.activities().filter(activity => activity != "ct")
+
+  stay = "register triage bloods ct results review discharge"
+  expect verdict(model, stay) == deviates(3, "results xray")
+  expect verdict(before, stay) == :fits
+  expect "{before.tree()}" == hospital_tree()
+}
+
+test "a branch with nothing left to do goes, whichever activity is withdrawn first" {
+  (first, second) = each(("ct", "xray"), ("xray", "ct"))
+  model = hospital().withdraw(first).withdraw(second)
+  expect "{model.tree()}" == hospital_tree(tests: "bloods, results")
+  expect verdict(model, "register triage bloods results review discharge") == :fits
+}
+
+test "a loop that has lost its way back becomes its body" {
+  model = hospital().withdraw("treat")
+  expect "{model.tree()}" == hospital_tree(care: "review")
+  expect verdict(model, "register triage bloods results review treat review discharge")
+    == deviates(5, "admit discharge")
+}
+
+test "a choice with one alternative left becomes that alternative" {
+  model = hospital().withdraw("discharge")
+  expect "{model.tree()}" == hospital_tree(ending: "admit, ward, release")
+  expect verdict(model, "register triage bloods results review")
+    == :unfinished(trace_of("admit ward release"))
+}
+
+test "a summary finds a withdrawn activity" {
+  model = model_of(["hello get quit", "hello put quit", "hello list quit"]).withdraw("put")
+  expect "{model.tree()}" == "sequence(hello, choice(get, list), quit)"
+  expect model.activities() == trace_of("get hello list quit")
+
+  log: List<Str> = ["hello put quit", "hello get quit", "hello", "hello put", "put"]
+  expect model.summarize(log.map(trace_of), itself) == Summary<Text> {
+    fitting: 1,
+    unfinished: 1,
+    deviating: 3,
+    findings: [
+      Finding { step: Step { from: "hello", to: "put" }, positions: [0, 3] },
+      Finding { step: Step { from: "hello", to: none }, positions: [2] },
+      Finding { step: Step { from: none, to: "put" }, positions: [4] },
+    ],
+  }
+}
+
+test "withdrawing the last activity leaves a model that does nothing" {
+  model = model_of(["ping", ""]).withdraw("ping")
+  expect model.tree() == :skip and model.activities().is_empty()
+  expect verdict(model, "") == :fits
+  expect verdict(model, "ping") == deviates(0, "")
+}
+
+test "an activity that the model doesn't have is refused" {
+  expect hospital().withdraw("mri") fails :unknown("mri")
+  expect hospital().withdraw("ct").withdraw("ct") fails :unknown("ct")
+}
+
+test "an activity that every accepted trace has is refused" {
+  expect hospital().withdraw("register") fails :required("register")
+  expect hospital().withdraw("results") fails :required("results")
+  expect hospital().withdraw("review") fails :required("review")
+  expect hospital().withdraw("discharge").withdraw("ward") fails :required("ward")
+  expect model_of(["ping"]).withdraw("ping") fails :required("ping")
+}
+
+test "activities that only came with the withdrawn one go too, so no run gets stuck" {
+  model = hospital().withdraw("ward")
+  expect "{model.tree()}" == hospital_tree(ending: "discharge")
+  expect model.activities()
+    == trace_of("bill bloods ct discharge register results review treat triage xray")
+  expect model.withdraw("admit") fails :unknown("admit")
+
+  var run = model.start()
+  for activity in trace_of("register triage bloods results review") { expect run.step(activity) }
+  expect run.next_activities() == trace_of("discharge treat")
+  expect not run.step("admit")
+  expect run.completion() == trace_of("discharge")
+}
+
+test "a refusal prints with the activity's name" {
+  expect "{CannotWithdraw<Text>.unknown("mri")}"
+    == "can't withdraw mri, since the model doesn't have it"
+  expect "{CannotWithdraw<Text>.required("sign in")}"
+    == `can't withdraw "sign in", since every trace that the model accepts has it`
+}
