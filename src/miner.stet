@@ -105,13 +105,13 @@ fn Divided.halved(take self) -> (Divided, Divided) {
   (Divided { log: left, operator, parts: first }, Divided { log: right, operator, parts: second })
 }
 
-fn optional(take process: Process) -> Process {
+pub fn optional(take process: Process) -> Process {
   proof optional_allows_empty(process)
   if process.is_optional() { process } else { join(:choice, process, :skip) }
 }
 
 // A body that can already start over at once gains nothing from a silent loop around it.
-fn looped(body: Process, way_back: Process) -> Process {
+pub fn looped(body: Process, way_back: Process) -> Process {
   claim every trace: List<Int> {
     if join(:loop, body, way_back).allows(trace) { result.allows(trace) }
   }

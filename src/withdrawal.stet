@@ -1,5 +1,6 @@
 // Takes an activity out of a process, along with every run that has it.
 
+import ./miner
 import ./process { Operator, Process, join }
 import ./tree { spelled }
 
@@ -21,16 +22,34 @@ pub fn without(process: Process, activity: Int) -> Process? {
   (left, right) = (without(branch.left, activity), without(branch.right, activity))
   match branch.operator {
     :sequence | :concurrent => both(branch.operator, try left, try right)
-    :choice => {
-      first = left else return right
-      join(:choice, first, right else return first)
-    }
-    :loop => join(:loop, try left, right else return left)
+    :choice => either(left else return right, right else return left)
+    :loop => repeated(try left, right else return left)
   }
 }
 
 fn both(operator: Operator, left: Process, right: Process) -> Process {
   if left is :skip { right } else if right is :skip { left } else { join(operator, left, right) }
+}
+
+// As in a mined choice, a skip comes last, and only if no other alternative can be empty.
+fn either(left: Process, right: Process) -> Process {
+  if left is :skip { return miner.optional(right) }
+  if right is :skip { return miner.optional(left) }
+  choice = join(:choice, unskipped(left), unskipped(right))
+  if left.is_optional() or right.is_optional() { miner.optional(choice) } else { choice }
+}
+
+// Undoes `miner.optional`.
+fn unskipped(process: Process) -> Process {
+  if process is :branch(branch) and branch.operator == :choice and branch.right is :skip {
+    branch.left
+  } else {
+    process
+  }
+}
+
+fn repeated(body: Process, way_back: Process) -> Process {
+  if body is :skip and way_back is :skip { :skip } else { miner.looped(body, way_back) }
 }
 
 pub CannotWithdraw<Label: Owned + Shown> is Shown {

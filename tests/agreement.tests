@@ -112,6 +112,45 @@ test "no node has a child of its own kind, or a skip that it doesn't need" (seed
   expect_tidy(discover(samples.noisy_log(2 + rng.below(20), edit rng), itself).tree())
 }
 
+test "a withdrawal keeps just the runs that don't have the activity" (traces: Traces) {
+  before = discover(traces.map(trace => copy trace[..]), label_of)
+  runs = plain.runs_of(before.tree(), 4)
+  for gone in before.activities() {
+    kept = runs.filter(run => not run.has(gone))
+    if kept.is_empty() {
+      expect before.withdraw(gone) fails :required(_)
+      continue
+    }
+
+    model = before.withdraw(gone)
+    for trace in plain.all_traces([-10, -20, -30, -40], 4) {
+      expect model.accepts(trace, itself) == kept.has(trace)
+    }
+  }
+}
+
+test "withdrawals one after another leave tidy, ordinary models with the rest as it was" (
+  seed: u64,
+) {
+  var rng = random.new(seed)
+  activities = 2 + rng.below(20)
+  var model = discover(samples.noisy_log(activities, edit rng), itself)
+  for gone in samples.labels(activities + 1, edit rng) {
+    before = model.tree()
+    if not plain.leaves_of(before).has(gone) {
+      expect model.withdraw(gone) fails :unknown(_)
+    } else if plain.withdrawn(before, gone) is some(tree) {
+      model = model.withdraw(gone)
+      expect model.tree() == tree
+      expect model.activities() == plain.leaves_of(tree).sorted()
+      expect_tidy(tree)
+      expect_verdict(model, samples.play(before, edit rng).first_items(12))
+    } else {
+      expect model.withdraw(gone) fails :required(_)
+    }
+  }
+}
+
 fn expect_tidy(tree: Tree<Int>) {
   match tree {
     :skip | :activity(_) => {}

@@ -140,6 +140,49 @@ pub fn leaves_of(tree: Tree<Int>) -> List<Int> {
   }
 }
 
+// The tree that's left when a label is withdrawn, or none if all of its runs have that label.
+pub fn withdrawn(tree: Tree<Int>, label: Int) -> Tree<Int>? {
+  match tree {
+    :skip => tree
+    :activity(own) => if own == label { none } else { tree }
+    :sequence(all) | :concurrent(all) => {
+      var children = List<Tree<Int>>()
+      for child in all {
+        children.extend(children_for(tree, try withdrawn(child, label)))
+      }
+
+      children.retain(child => child != :skip)
+      if children.size < 2 { return children.first() else :skip }
+      if tree is :sequence(_) { :sequence(children) } else { :concurrent(children) }
+    }
+    :choice(all) => {
+      left =
+        all.filter_map(child => withdrawn(child, label)).flat_map(own => children_for(tree, own))
+      var children = left.filter(child => child != :skip)
+      if left.has(:skip) and not children.any(child => is_run(child, [])) { children.push(:skip) }
+      if children.size < 2 { children.first() } else { :choice(children) }
+    }
+    :loop(old_body, old_way_back) => {
+      body = try withdrawn(old_body, label)
+      way_back = withdrawn(old_way_back, label) else return body
+      if way_back == :skip and body is :skip | :loop(_, :skip) {
+        body
+      } else {
+        :loop(body, way_back)
+      }
+    }
+  }
+}
+
+// A child of its parent's own kind gives way to its children.
+fn children_for(parent: Tree<Int>, child: Tree<Int>) -> List<Tree<Int>> {
+  match (parent, child) {
+    (:sequence(_), :sequence(all)) | (:choice(_), :choice(all)) => all
+    (:concurrent(_), :concurrent(all)) => all
+    else => [child]
+  }
+}
+
 // Every list of at most `limit` of the labels.
 pub fn all_traces(labels: [Int], limit: Int) -> List<List<Int>> {
   var traces: List<List<Int>> = [[]]

@@ -129,6 +129,30 @@ test "activities that only came with the withdrawn one go too, so no run gets st
   expect run.completion() == trace_of("discharge")
 }
 
+// The tree of a log of words, each of whose letters is an event, without some of those letters.
+fn shape(words: Str, withdrawn: Str) -> Text {
+  var model = discover(words.split(' ').map(word => word.char_list()), letter => letter)
+  for letter in withdrawn.chars { model = model.withdraw(letter) }
+  "{model.tree()}"
+}
+
+test "a choice keeps one skip at most, and none if another alternative can be empty" {
+  log = "a b ab c d cd"
+  expect shape(log, "")
+    == "choice(sequence(choice(a, skip), choice(b, skip)), sequence(choice(c, skip), choice(d, skip)))"
+  expect shape(log, "a") == "choice(b, sequence(choice(c, skip), choice(d, skip)))"
+  expect shape(log, "ab") == "sequence(choice(c, skip), choice(d, skip))"
+  expect shape(log, "ac") == "choice(b, d, skip)"
+  expect shape(log, "abcd") == "skip"
+  expect shape("a b ab c", "a") == "choice(b, c, skip)"
+}
+
+test "a loop goes with its body, and keeps a way back that can still be taken" {
+  expect shape("a aba c", "a") == "c"
+  expect shape("a aba aca", "b") == "loop(a, c)"
+  expect shape("a abca", "c") == "a"
+}
+
 test "a refusal prints with the activity's name" {
   expect "{CannotWithdraw<Text>.unknown("mri")}"
     == "can't withdraw mri, since the model doesn't have it"
