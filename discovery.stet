@@ -129,6 +129,26 @@ pub fn discover_usual<Event, Label: Ordered + Key + Copy + Owned>(
 // only came in traces with it goes too.
 pub fn Model.withdraw<Label: Key + Copy + Owned>(self, activity: Label) -> Model<Label>
     fails CannotWithdraw<Label> {
+  claim terminates
+  claim if succeeds {
+    every trace: List<Label> {
+      result.allows(trace) == (@allows(trace) and not trace.has(activity))
+    }
+  }
+
+  claim if succeeds {
+    not result.activities().has(activity)
+      and every label in result.activities() { @activities().has(label) }
+  }
+
+  // It's only refused if the model doesn't have it, or if no trace would be left.
+  claim if not @activities().has(activity) { fails :unknown(named) and named == activity }
+  claim if @activities().has(activity) and fails {
+    fails :required(named) and named == activity and every trace: List<Label> {
+      if @allows(trace) { trace.has(activity) }
+    }
+  }
+
   if not @activities().has(activity) { fail :unknown(activity) }
   Model { mined: @mined.without(activity) else fail :required(activity) }
 }

@@ -150,6 +150,24 @@ pub fn replays_what_is_left(traces: [List<Event>], level: Int, position: Size) -
     or usual.model.accepts(traces[position], activity_of)
 }
 
+// After a withdrawal, a trace is accepted just if it was before and doesn't have that activity.
+pub fn withdraws_just_that(model: Model<Text>, activity: Text, trace: [Event]) -> Bool {
+  claim if succeeds { result }
+
+  has_it = trace.any(event => event.activity == activity)
+  model.withdraw(activity).accepts(trace, activity_of)
+    == (model.accepts(trace, activity_of) and not has_it)
+}
+
+// A withdrawal never leaves a model that refuses everything: a trace that the old one accepted is
+// always left.
+pub fn leaves_a_way_through(model: Model<Text>, activity: Text) -> Bool {
+  claim if succeeds { result }
+
+  way = model.withdraw(activity).start().completion()
+  model.accepts(way, itself) and not way.has(activity)
+}
+
 // Whether a trace is set aside doesn't depend on the order of the log. `discover_usual` claims to
 // set aside just the traces that `is_noise` picks.
 pub proof fn noise_ignores_order(

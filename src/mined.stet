@@ -46,6 +46,22 @@ pub fn Mined.of<Label: Ordered + Key + Copy + Owned>(variants: [List<Label>]) ->
 
 // Keeps the runs that don't have the label, and just their activities. It's none if there are none.
 pub fn Mined.without<Label: Key + Copy + Owned>(self, label: Label) -> Mined<Label>? {
+  require @activities.has(label)
+  claim every trace: List<Label> {
+    (result is some(mined) and mined.process.allows(mined.alphabet.numbered(trace)))
+      == (@process.allows(@alphabet.numbered(trace)) and not trace.has(label))
+  }
+
+  claim if result is some(mined) {
+    not mined.activities.has(label) and every own in mined.activities { @activities.has(own) }
+  }
+
+  prove every trace: List<Label> {
+    if @process.allows(@alphabet.numbered(trace)) {
+      @alphabet.numbered(trace).has(@alphabet.number_of(label)) == trace.has(label)
+    }
+  }
+
   rest = try withdrawal.without(@process, @alphabet.number_of(label))
   (process, by_leaf) = take renumbering.in_leaf_order(rest, @alphabet)
   activities = @activities.filter(own => by_leaf.has(own))

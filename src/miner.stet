@@ -113,7 +113,7 @@ pub fn optional(take process: Process) -> Process {
 // A body that can already start over at once gains nothing from a silent loop around it.
 pub fn looped(body: Process, way_back: Process) -> Process {
   claim every trace: List<Int> {
-    if join(:loop, body, way_back).allows(trace) { result.allows(trace) }
+    result.allows(trace) == join(:loop, body, way_back).allows(trace)
   }
 
   claim every activity: Int {

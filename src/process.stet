@@ -169,6 +169,71 @@ proof fn in_turn_interleaves(first: [Int], second: [Int]) {
   claim interleaves(first + second, first, second)
 }
 
+pub proof fn interleaving_has(trace: [Int], first: [Int], second: [Int], activity: Int) {
+  require interleaves(trace, first, second)
+  claim trace.has(activity) == (first.has(activity) or second.has(activity))
+
+  if trace.size > 0 {
+    if first.size > 0 and first[0] == trace[0] and interleaves(trace[1..], first[1..], second) {
+      interleaving_has(trace[1..], first[1..], second, activity)
+    } else {
+      interleaving_has(trace[1..], first, second[1..], activity)
+    }
+  }
+}
+
+// A run has none but the process's own activities.
+pub proof fn run_has_no_other(process: Process, trace: [Int], activity: Int) {
+  require not process.has(activity)
+  claim if process.allows(trace) { not trace.has(activity) }
+  decreases (process.node_count(), trace.size)
+
+  if process is :branch(branch) {
+    (left, right) = (branch.left, branch.right)
+    run_has_no_other(left, trace, activity)
+    run_has_no_other(right, trace, activity)
+    match branch.operator {
+      :choice => {}
+      :sequence => {
+        prove every at in 0..=trace.size {
+          if left.allows(trace[..at]) and right.allows(trace[at..]) { not trace.has(activity) }
+        } by {
+          run_has_no_other(left, trace[..at], activity)
+          run_has_no_other(right, trace[at..], activity)
+        }
+      }
+      :concurrent => {
+        prove every a: List<Int> {
+          every b: List<Int> {
+            if interleaves(trace, a, b) and left.allows(a) and right.allows(b) {
+              not trace.has(activity)
+            }
+          }
+        } by {
+          run_has_no_other(left, a, activity)
+          run_has_no_other(right, b, activity)
+          interleaving_has(trace, a, b, activity)
+        }
+      }
+      :loop => {
+        prove every again in 1..=trace.size {
+          every at in 0..=again {
+            if left.allows(trace[..at])
+                and right.allows(trace[at..again])
+                and process.allows(trace[again..]) {
+              not trace.has(activity)
+            }
+          }
+        } by {
+          run_has_no_other(left, trace[..at], activity)
+          run_has_no_other(right, trace[at..again], activity)
+          run_has_no_other(process, trace[again..], activity)
+        }
+      }
+    }
+  }
+}
+
 pub proof fn sequence_allows(first: Process, second: Process, trace: [Int], at: Int) {
   require 0 <= at <= trace.size, first.allows(trace[..at]), second.allows(trace[at..])
   claim join(:sequence, first, second).allows(trace)

@@ -4,39 +4,27 @@
 part proofs/renumbering
 
 import ./alphabet { Alphabet }
-import ./process { Operator, Process, interleaves, join }
+import ./process { Operator, Process, interleaves, join, run_has_no_other }
 
+// The new alphabet has only the labels of the process's activities.
 pub fn in_leaf_order<Label: Key + Copy + Owned>(
   process: Process,
   alphabet: Alphabet<Label>,
 ) -> (Process, Alphabet<Label>) {
-  claim if alphabet.is_spelled_by(process) {
-    result.1.is_spelled_by(result.0)
-      and every label: Label { result.1.labels.has(label) == alphabet.labels.has(label) }
+  claim every label: Label {
+    result.1.labels.has(label) == process.has(alphabet.number_of(label))
   }
 
+  claim if every number: Int { process.count_of(number) <= 1 } { result.1.is_spelled_by(result.0) }
   claim every trace: List<Label> {
-    if trace.all(label => alphabet.labels.has(label)) and process.allows(alphabet.numbered(trace)) {
-      result.0.allows(result.1.numbered(trace))
-    }
+    result.0.allows(result.1.numbered(trace)) == process.allows(alphabet.numbered(trace))
   }
 
   var order = Set<Int>()
   add_leaves(process, edit order)
   by_leaf = alphabet.reordered(order)
-  places = by_leaf.numbers_of(alphabet.labels)
-  prove every trace: List<Label> {
-    if trace.all(label => alphabet.labels.has(label)) {
-      moved(alphabet.numbered(trace), places) == by_leaf.numbered(trace)
-    }
-  }
-
-  renamed = renumbered(process, places)
-  prove if alphabet.is_spelled_by(process) { by_leaf.is_spelled_by(renamed) } by {
-    prove every label: Label { by_leaf.labels.has(label) == alphabet.labels.has(label) }
-    same_labels_spelled(process, renamed, alphabet, by_leaf, places)
-  }
-
+  renamed = renumbered(process, by_leaf.numbers_of(alphabet.labels))
+  proof nothing_is_lost(process, renamed, alphabet, by_leaf)
   (renamed, by_leaf)
 }
 
@@ -59,25 +47,12 @@ fn add_leaves(process: Process, edit found: Set<Int>) {
 // Gives each activity the number that's at its position in `places`.
 // allow(deep-input): the miner has already recursed as deep as the process goes.
 fn renumbered(process: Process, places: [Int]) -> Process {
-  claim keeps_runs(process, result, places)
-  claim keeps_counts(process, result, places)
+  claim is_renumbered(process, result, places)
 
   match process {
     :skip => :skip
     :activity(own) => :activity(places[own])
-    :branch(branch) => {
-      (left, right) = (renumbered(branch.left, places), renumbered(branch.right, places))
-      prove keeps_runs(process, join(branch.operator, left, right), places) by {
-        prove every trace: List<Int> {
-          if process.allows(trace) {
-            join(branch.operator, left, right).allows(moved(trace, places))
-          }
-        } by {
-          branch_keeps_run(branch.operator, branch.left, branch.right, left, right, places, trace)
-        }
-      }
-
-      join(branch.operator, left, right)
-    }
+    :branch(branch) =>
+      join(branch.operator, renumbered(branch.left, places), renumbered(branch.right, places))
   }
 }

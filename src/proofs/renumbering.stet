@@ -12,11 +12,40 @@ spec fn keeps_runs(before: Process, after: Process, places: [Int]) -> Bool {
   }
 }
 
-spec fn keeps_counts(before: Process, after: Process, places: [Int]) -> Bool {
-  (every place: Int { not after.has(place) or places.has(place) })
-    and if places.all_distinct(place => place) {
-      every activity, place in places { after.count_of(place) == before.count_of(activity) }
+// Whether the two have the same shape, and each activity has the number at its position in
+// `places`.
+spec fn is_renumbered(before: Process, after: Process, places: [Int]) -> Bool {
+  claim if result {
+    every activity: Int {
+      if before.has(activity) { 0 <= activity < places.size }
     }
+  }
+
+  match before {
+    :skip => after is :skip
+    :activity(own) => 0 <= own < places.size and after is :activity(place) and place == places[own]
+    :branch(a) => after is :branch(b)
+      and a.operator == b.operator
+      and is_renumbered(a.left, b.left, places)
+      and is_renumbered(a.right, b.right, places)
+  }
+}
+
+proof fn renumbering_keeps_runs(before: Process, after: Process, places: [Int]) {
+  require is_renumbered(before, after, places)
+  claim keeps_runs(before, after, places)
+
+  if before is :branch(a) and after is :branch(b) {
+    renumbering_keeps_runs(a.left, b.left, places)
+    renumbering_keeps_runs(a.right, b.right, places)
+    prove keeps_runs(a.left, b.left, places) and keeps_runs(a.right, b.right, places)
+    prove before == join(a.operator, a.left, a.right) and after == join(a.operator, b.left, b.right)
+    prove every trace: List<Int> {
+      if before.allows(trace) { after.allows(moved(trace, places)) }
+    } by {
+      branch_keeps_run(a.operator, a.left, a.right, b.left, b.right, places, trace)
+    }
+  }
 }
 
 proof fn branch_keeps_run(
@@ -83,21 +112,75 @@ proof fn moved_interleave(trace: [Int], a: [Int], b: [Int], places: [Int]) {
   }
 }
 
-proof fn same_labels_spelled<Label: Key + Owned>(
+proof fn renumbering_keeps_traces<Label: Key + Owned>(
+  before: Process,
+  after: Process,
+  from: Alphabet<Label>,
+  to: Alphabet<Label>,
+) {
+  spec places = to.numbered(from.labels)
+
+  require is_renumbered(before, after, places)
+
+  claim every trace: List<Label> {
+    if before.allows(from.numbered(trace)) { after.allows(to.numbered(trace)) }
+  } by {
+    renumbering_keeps_runs(before, after, places)
+    prove every number in from.numbered(trace) { before.has(number) } by {
+      if not before.has(number) { run_has_no_other(before, from.numbered(trace), number) }
+    }
+
+    prove moved(from.numbered(trace), places) == to.numbered(trace)
+  }
+}
+
+proof fn can_be_undone(before: Process, after: Process, places: [Int], back: [Int]) {
+  require is_renumbered(before, after, places)
+  require every place, activity in back {
+    0 <= activity < places.size and places[activity] == place
+  }
+
+  require every activity in 0..places.size {
+    if before.has(activity) {
+      0 <= places[activity] < back.size and back[places[activity]] == activity
+    }
+  }
+
+  claim is_renumbered(after, before, back)
+  claim every place, activity in back { after.count_of(place) == before.count_of(activity) }
+
+  if before is :branch(a) and after is :branch(b) {
+    can_be_undone(a.left, b.left, places, back)
+    can_be_undone(a.right, b.right, places, back)
+  }
+}
+
+proof fn nothing_is_lost<Label: Key + Owned>(
   process: Process,
   renamed: Process,
   alphabet: Alphabet<Label>,
   by_leaf: Alphabet<Label>,
-  places: [Int],
 ) {
-  require alphabet.is_spelled_by(process), places == by_leaf.numbered(alphabet.labels)
-  require every label: Label { by_leaf.labels.has(label) == alphabet.labels.has(label) }
-  require keeps_counts(process, renamed, places)
-  claim by_leaf.is_spelled_by(renamed)
+  spec places = by_leaf.numbered(alphabet.labels)
+  spec back = alphabet.numbered(by_leaf.labels)
 
-  prove every at, place in places {
-    0 <= place < by_leaf.labels.size and by_leaf.labels[place] == alphabet.labels[at]
+  require is_renumbered(process, renamed, places)
+  require every label: Label {
+    by_leaf.labels.has(label) == process.has(alphabet.number_of(label))
   }
 
-  prove every place in 0..by_leaf.labels.size { renamed.count_of(place) == 1 }
+  claim if every number: Int { process.count_of(number) <= 1 } { by_leaf.is_spelled_by(renamed) }
+  claim every trace: List<Label> {
+    renamed.allows(by_leaf.numbered(trace)) == process.allows(alphabet.numbered(trace))
+  }
+
+  prove every place, activity in back {
+    process.has(activity) and alphabet.labels[activity] == by_leaf.labels[place]
+  }
+
+  can_be_undone(process, renamed, places, back)
+  renumbering_keeps_traces(process, renamed, alphabet, by_leaf)
+
+  // Numbering it back keeps every trace too, so none was added.
+  renumbering_keeps_traces(renamed, process, by_leaf, alphabet)
 }
