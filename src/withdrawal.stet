@@ -3,9 +3,7 @@
 part proofs/withdrawal
 
 import ./miner
-import ./process {
-  Operator, Process, interleaves, interleaving_has, join, optional_allows_empty, run_has_no_other,
-}
+import ./process { Operator, Process, interleaves, interleaving_has, join, run_has_no_other }
 import ./stepping { goes_on }
 import ./tree { spelled }
 
@@ -71,8 +69,6 @@ fn both(operator: Operator, left: Process, right: Process) -> Process {
 fn either(left: Process, right: Process) -> Process {
   claim is_join(result, :choice, left, right)
 
-  proof optional_allows_empty(left)
-  proof optional_allows_empty(right)
   if left is :skip { return miner.optional(right) }
   if right is :skip { return miner.optional(left) }
   choice = join(:choice, unskipped(left), unskipped(right))
@@ -91,7 +87,6 @@ fn unskipped(process: Process) -> Process {
 fn repeated(body: Process, way_back: Process) -> Process {
   claim is_join(result, :loop, body, way_back)
 
-  proof empty_loop_does_nothing()
   if body is :skip and way_back is :skip { :skip } else { miner.looped(body, way_back) }
 }
 

@@ -38,8 +38,6 @@ proof fn renumbering_keeps_runs(before: Process, after: Process, places: [Int]) 
   if before is :branch(a) and after is :branch(b) {
     renumbering_keeps_runs(a.left, b.left, places)
     renumbering_keeps_runs(a.right, b.right, places)
-    prove keeps_runs(a.left, b.left, places) and keeps_runs(a.right, b.right, places)
-    prove before == join(a.operator, a.left, a.right) and after == join(a.operator, b.left, b.right)
     prove every trace: List<Int> {
       if before.allows(trace) { after.allows(moved(trace, places)) }
     } by {
@@ -172,10 +170,6 @@ proof fn nothing_is_lost<Label: Key + Owned>(
   claim if every number: Int { process.count_of(number) <= 1 } { by_leaf.is_spelled_by(renamed) }
   claim every trace: List<Label> {
     renamed.allows(by_leaf.numbered(trace)) == process.allows(alphabet.numbered(trace))
-  }
-
-  prove every place, activity in back {
-    process.has(activity) and alphabet.labels[activity] == by_leaf.labels[place]
   }
 
   can_be_undone(process, renamed, places, back)

@@ -60,13 +60,6 @@ proof fn sequence_without(
   require is_without(first, activity, left), is_without(second, activity, right)
   claim rests_allow(:sequence, left, right, trace)
     == (join(:sequence, first, second).allows(trace) and not trace.has(activity))
-
-  prove every at in 0..=trace.size {
-    (goes_on(left, trace[..at]) and goes_on(right, trace[at..]))
-      == (first.allows(trace[..at]) and second.allows(trace[at..]) and not trace.has(activity))
-  } by {
-    in_either_part(trace, at, activity)
-  }
 }
 
 proof fn concurrent_without(
@@ -119,14 +112,7 @@ proof fn loop_without(
     }
   } by {
     loop_without(body, way_back, activity, left, right, trace[again..])
-    in_either_part(trace, again, activity)
-    in_either_part(trace[..again], at, activity)
   }
-}
-
-proof fn in_either_part(trace: [Int], at: Int, activity: Int) {
-  require 0 <= at <= trace.size
-  claim trace.has(activity) == (trace[..at].has(activity) or trace[at..].has(activity))
 }
 
 proof fn skip_adds_nothing(operator: Operator, process: Process) {
@@ -136,7 +122,6 @@ proof fn skip_adds_nothing(operator: Operator, process: Process) {
       and join(operator, :skip, process).allows(trace) == process.allows(trace)
   } by {
     woven_alone(trace)
-    prove trace[..trace.size] == trace and trace[0..] == trace
   }
 }
 
@@ -145,8 +130,4 @@ proof fn woven_alone(trace: [Int]) {
     interleaves(trace, other, []) == (other == trace)
       and interleaves(trace, [], other) == (other == trace)
   }
-}
-
-proof fn empty_loop_does_nothing() {
-  claim every trace: List<Int> { join(:loop, :skip, :skip).allows(trace) == (trace.size == 0) }
 }
