@@ -34,7 +34,8 @@ demo/main.stet maps a hospital's patient pathways, and follows a patient as the 
 | `discover(traces, label_of)` | A `Model`. A label is any ordered value but a float, such as a Text, an Int or a tuple. For a variant, return its `name` as a Text. |
 | `discover_usual(traces, label_of, noise_level)` | A `Usual`, with the `model` of the usual traces and those that were `set_aside`. It fails with `BadNoiseLevel` unless the level is from 0 to 99. |
 | `model.tree()` | A `Tree` to match on. `"{tree}"` prints it on one line, and `tree.outline()` on several. |
-| `model.activities()` | The labels that the traces had, in order. |
+| `model.activities()` | The labels in its tree, in order. Until one is withdrawn, they're those that the traces had. |
+| `model.withdraw(activity)` | A new `Model` that doesn't allow the activity. It fails with `CannotWithdraw` if the model doesn't have it, or can't do without it. |
 | `model.accepts(trace, label_of)` | Whether the trace is a complete run. |
 | `model.check(trace, label_of)` | `:fits`, `:unfinished` with a shortest way to finish, or `:deviates` with the first wrong event's position and what was expected there. |
 | `model.summarize(traces, label_of)` | A `Summary`, with how many traces are `fitting`, `unfinished` and `deviating`, and its `findings`. |
@@ -101,6 +102,37 @@ Rare isn't the same as wrong:
   well accept a trace that was set aside.
 - Shuffling the traces or repeating the whole log gives the same tree. Repeating only some may not.
 
+## Withdrawing an activity
+When you stop doing something, `withdraw` gives a model that flags it. It needs no log, and the old
+model stays as it was.
+
+```stet
+import local/discovery
+
+fn itself(step: Text) -> Text { step }
+
+fn stay(steps: Str) -> List<Text> { steps.words().map(step => copy step) }
+
+fn main() {
+  agreed = discovery.discover([stay("triage ct review"), stay("triage xray review")], itself)
+  model = agreed.withdraw("ct") catch refusal {
+    Console.print("{refusal}")
+    return
+  }
+
+  // sequence(triage, xray, review)
+  Console.print("{model.tree()}")
+  // deviates at position 1, which allows ["xray"]
+  Console.print("{model.check(stay("triage ct review"), itself)}")
+}
+```
+
+The new model accepts just the traces that the old one accepts and that don't have the activity. So:
+- An activity that only ever came with it goes too. Withdrawing ward from
+  `choice(sequence(admit, ward, release), discharge)` leaves `discharge`.
+- One that every accepted trace has, like triage above, fails with `:required(activity)`, since no
+  run could finish without it. One that the model doesn't have fails with `:unknown(activity)`.
+
 ## How it mines
 It looks at which activities directly follow which, splits them into a choice, a sequence, concurrent
 branches or a loop, and mines each part in the same way. If no split fits, it tries a loop with a
@@ -145,7 +177,8 @@ summing up the log take up to about three times as long as mining and replaying 
   src/tree.stet defines that. `accepts`, `:fits` and a `Run` all agree on it, and
   `next_activities()` has just the activities that `step` would take.
 - Each activity of the traces is in the tree exactly once, and no other is in it. With a noise level,
-  those are the traces that are left.
+  those are the traces that are left. After a withdrawal, the tree has each of `activities()` once,
+  and no other.
 - `:unfinished` gives an ending that finishes the trace, and no ending is shorter.
 - `:deviates` is at the first wrong event: an accepted trace begins with the events before it, and
   none goes on with that one. It expects just the activities that an accepted trace could have there.
@@ -158,24 +191,28 @@ summing up the log take up to about three times as long as mining and replaying 
 - A summary counts each trace once, as `check` would judge it. Each trace that doesn't fit is in
   exactly one finding, at the place where `check` says that it went wrong, and no other trace is in
   any. The findings and their positions are in order.
-- `discover`, `discover_usual`, `tree()`, `accepts`, `check` and `summarize` come to an end, on any
-  log or trace.
+- After a withdrawal, the new model accepts just the traces that the old one accepts and that don't
+  have the activity. It no longer lists that activity, and lists no new one. It can't deadlock either.
+- A withdrawal is refused exactly when the model doesn't list the activity, or every trace that it
+  accepts has it. The failure says which, and names the activity.
+- `discover`, `discover_usual`, `withdraw`, `tree()`, `accepts`, `check` and `summarize` come to an
+  end, on any log or trace.
 - `accepts`, `check` and a `Run`'s methods don't panic, unless a very deep tree uses up the stack.
 
 Where the proofs stop:
 - They're checked for Text labels (proved.stet), and a `label_of` that reads a field. Yours has to
   return too.
 - What they say of a result is about calls that return. For `discover`, `discover_usual`,
-  `summarize` and `tree()`, an end could be a panic.
+  `withdraw`, `summarize` and `tree()`, an end could be a panic.
 - They don't cover time, or running out of memory.
 - The search for a choice, a sequence, concurrent branches or a loop isn't proved. What it proposes
   is checked on every call, by proved code. A split that would put an activity in two parts, lose
   one or make no progress is dropped, and the miner goes on to the next kind.
 
 ## What's only tested
-- That `discover`, `discover_usual`, `summarize` and `tree()` don't panic, unless the tree is too deep
-  for the stack. By hand, 30,000 nested loops were mined, printed and replayed, and 60,000 made
-  `discover` panic. Built as JavaScript, 800 worked and 1,600 panicked.
+- That `discover`, `discover_usual`, `withdraw`, `summarize` and `tree()` don't panic, unless the tree
+  is too deep for the stack. By hand, 30,000 nested loops were mined, printed and replayed, and 60,000
+  made `discover` panic. Built as JavaScript, 800 worked and 1,600 panicked.
 - That the tree is a good one. Random trees of up to 16 activities, with skips and loops, are
   rediscovered from their runs, and so are loops of one or two stages beside other branches, under
   random names. That leaves out shapes that may come back looser, such as concurrent branches that
@@ -189,7 +226,11 @@ Where the proofs stop:
   level 5 accepts at least 99% of fresh stays, and refuses at least 95% of wrong ones.
 - That a noise level and a summary take at most five times as long as mining and replay, with up to
   5,000 activities (test/noise_speed.stet).
-- How habits, the traces set aside and summaries print.
+- That a withdrawal leaves the rest of the tree as it was, and tidy. That's compared with a plain
+  model, on up to 21 activities.
+- That a withdrawal costs less than mining did, with up to 100,000 activities
+  (test/withdrawal_speed.stet). By hand, it took 0.3 s with a million.
+- How habits, the traces set aside, summaries and refused withdrawals print.
 - How a tree prints, that nested sequences, choices and concurrent nodes are merged, and that
   nothing is made optional twice. A tree may still have a loop that adds nothing.
 - That lists of activities are in order and have no repeats.
