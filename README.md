@@ -183,11 +183,11 @@ summing up the log take up to about three times as long as mining and replaying 
 - `:deviates` is at the first wrong event: an accepted trace begins with the events before it, and
   none goes on with that one. It expects just the activities that an accepted trace could have there.
 - A noise level is refused exactly when it isn't from 0 to 99. At a level of p, no more than p percent
-  of the traces are set aside, and the model replays every other one.
+  of the traces are set aside, and the model replays all the rest.
 - A trace is set aside exactly when those that score no higher than it does are within the level, as
   src/habits.stet defines a score. That depends on neither the log's order nor the activities' names.
-- The traces set aside are in the log's order. Each has its score, and every habit of it with that
-  count, once each.
+- The traces set aside are in the log's order. Each comes with its score, and with just those of its
+  habits that are that rare, once each.
 - A summary counts each trace once, as `check` would judge it. Each trace that doesn't fit is in
   exactly one finding, at the place where `check` says that it went wrong, and no other trace is in
   any. The findings and their positions are in order.
@@ -197,14 +197,16 @@ summing up the log take up to about three times as long as mining and replaying 
   accepts has it. The failure says which, and names the activity.
 - `discover`, `discover_usual`, `withdraw`, `tree()`, `accepts`, `check` and `summarize` come to an
   end, on any log or trace.
-- `accepts`, `check` and a `Run`'s methods don't panic, unless a very deep tree uses up the stack.
+- `accepts`, `check` and a `Run`'s methods don't panic, unless they run out of stack.
 
 Where the proofs stop:
 - They're checked for Text labels (proved.stet), and a `label_of` that reads a field. Yours has to
   return too.
-- What they say of a result is about calls that return. For `discover`, `discover_usual`,
-  `withdraw`, `summarize` and `tree()`, an end could be a panic.
-- They don't cover time, or running out of memory.
+- `discover`, `discover_usual`, `withdraw`, `summarize` and `tree()` aren't proved never to panic.
+  What's proved of their results holds whenever they return one.
+- They set no limit on time, memory or stack. A run keeps every reading of the events so far, and
+  that can be far larger than the tree. Checking 20,000 events of 1,800 activities has taken over a
+  minute (REVIEWS.md).
 - The search for a choice, a sequence, concurrent branches or a loop isn't proved. What it proposes
   is checked on every call, by proved code. A split that would put an activity in two parts, lose
   one or make no progress is dropped, and the miner goes on to the next kind.
