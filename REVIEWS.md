@@ -76,3 +76,72 @@ README.md or NOTES.md allows each of these, but they could hurt a user.
 - Times on uniform, skewed, state-machine and text logs of up to 5,000 activities, and long runs of
   the models from 1,500 seeds for loop-heavy trees of up to 50 activities.
 - Not tried: a JavaScript build, and trees deep enough to use up the stack.
+
+## 2027-01-06, again, at bacd4d0
+This looked where the review above didn't. One new bug, in where an activity is placed. The slow
+replay above is still open.
+
+### Bug: a name decides whether an activity stays in its branch
+Take every interleaving of one trace from each of these groups, as `every_mix` in
+tests/branches.tests does. Leave out those in which reply comes straight after save. That gives 88
+traces.
+- `edit edit`, `edit preview save`, `edit save preview edit`, `edit save edit`
+- `ask`, `ask reply ask`
+
+**The right answer** has preview in one branch with edit and save, whatever ask is called, by rule 6
+of NOTES.md. No branch qualifies for both save and reply, so README.md places each by itself: save
+with edit, and reply with ask. NOTES.md says that activities that were put together count as one
+branch for the others. The branch of edit and save has always begun before preview, and always goes
+on after it, which isn't so of ask's branch. The log shows the overlap, since preview is seen just
+before and just after each of the other four.
+
+**The program** parts preview from that branch:
+
+```text
+concurrent(loop(ask, reply), choice(preview, skip), loop(sequence(edit, choice(save, skip)), skip))
+```
+
+Rename ask to query, and it stays there:
+
+```text
+concurrent(loop(concurrent(choice(concurrent(choice(preview, skip), save), skip), loop(edit, skip)), skip), loop(query, reply))
+```
+
+- Verdicts change too. `edit ask preview` fits, though no recorded trace ends in preview or has it
+  without save. `edit query preview` is unfinished, and could end with save.
+- With all 101 interleavings, both names give the second shape.
+- A small log can lack such a step by chance. Of 500 random logs of 30 interleavings, 66 had save and
+  reply as the only pair that wasn't seen both ways round. The renaming changed the tree for 65 of
+  those.
+
+### For the owner to decide
+README.md allows each of these, but they could hurt a user.
+- **A fallback can part an activity from the branch that the traces show.** The log `ask reply` and
+  `ask reply ask` gives `concurrent(loop(ask, skip), reply)`, so `reply ask` fits. Rule 6 as it's
+  worded puts reply with ask. This isn't counted as a bug only because README.md gives that fallback,
+  and the ticket that brought rule 6 said to leave the fallbacks alone.
+- **One unseen step loses the order of two repeating pairs.** Take every interleaving of one or two
+  `open close` with one or two `lock unlock`, less those in which unlock comes straight after close.
+  The model of those 56 traces accepts `close` alone, and `lock close`.
+- **Mining a log of parallel jobs can take minutes.** In each of 50 runs, 2,000 jobs finish in the
+  order of their number plus a random delay below 100. Those 100,000 events took 88 s to mine, with
+  the machine otherwise idle, and 4 s to replay. It's in line with README.md's 7 s for three
+  shuffles, but README.md puts that cost down to depth, and this tree is only 20 levels deep. The
+  model also lets 1,661 of the jobs come anywhere at all.
+- **Cases that stop at every stage use up a Wasm build's stack.** The 800 prefixes of a plain sequence
+  of 800 steps make `discover` panic there, and 600 work. As JavaScript, 800 work. README.md gives
+  depths only for nested loops, and none for Wasm.
+
+### What was tried
+- JavaScript and Wasm builds against a native one, on 2,000 random logs with labels such as
+  `__proto__`, digits, combining marks and emoji. Trees, verdicts, summaries, withdrawals and how many
+  traces a noise level sets aside were all the same.
+- Deep trees. Natively, 10,000 nested loops were mined, printed, outlined and summed up, and had an
+  activity withdrawn. As JavaScript and as Wasm, 800 worked and 1,600 made `discover` panic, which is
+  what README.md says for JavaScript.
+- All 231 pairs of 21 small shapes, most of them loops, run side by side for 3,000 traces under two
+  sets of names. Each branch came back just as it does alone.
+- Random runs of up to 20,000 steps on 1,000 small noisy models, with a withdrawal tried first on
+  half. None got stuck or took over 0.2 s.
+- Times on 21 logs: prefixes, suffixes, windows, walks, rings, shuffles and interleaved workers.
+- Not tried: using up the native stack, and hosts in languages other than JavaScript.
