@@ -1,38 +1,11 @@
 // Activities that can't be a concurrent branch by themselves go where the traces show that they
 // belong. Each word is an event.
 
-import discovery { Model, discover }
-
-type Traces = List<List<Text>>
-
-fn events(words: Str) -> List<Text> { words.words().map(word => copy word) }
-
-fn itself(activity: Text) -> Text { activity }
-
-fn model_of(traces: Traces) -> Model<Text> { discover(traces, itself) }
-
-fn shape(traces: Traces) -> Text { "{model_of(traces).tree()}" }
-
-fn verdict(traces: Traces, words: Str) -> Text { "{model_of(traces).check(events(words), itself)}" }
-
-// Every interleaving of one trace from each group.
-fn every_mix(groups: [List<Text>]) -> Traces {
-  var mixes: Traces = [[]]
-  for group in groups {
-    mixes = mixes.flat_map(mix => group.flat_map(words => weaves(mix, events(words))))
-  }
-
-  mixes
-}
-
-fn weaves(first: [Text], second: [Text]) -> Traces {
-  if first.is_empty() or second.is_empty() { return [first + second] }
-  weaves(first[1..], second).map(rest => first[..1] + rest)
-    + weaves(first, second[1..]).map(rest => second[..1] + rest)
-}
+import ./words { Traces, events, every_mix, every_naming, shape, verdict }
 
 const reviews: List<Text> = ["review", "review treat review"]
 const samples: List<Text> = ["sample", "sample redo sample"]
+const asks: List<Text> = ["ask", "ask reply ask"]
 const files: List<Text> = ["open close", "open close open close"]
 const locks: List<Text> = ["lock unlock", "lock unlock lock unlock"]
 
@@ -123,4 +96,16 @@ test "ways back that weren't seen both ways round still go to their own loops" {
 
 fn without_treat_then_redo(third: Text) -> Traces {
   every_mix([reviews, samples, [third]]).filter(mix => not mix.join(" ").contains("treat redo"))
+}
+
+// No branch takes both save and reply. Only edit and save together surround every preview.
+test "an activity goes with a branch that took in another by itself, whatever their names" {
+  edits: List<Text> = ["edit edit", "edit preview save", "edit save preview edit", "edit save edit"]
+  traces = every_mix([edits, asks]).filter(mix => not mix.join(" ").contains("save reply"))
+  expect traces.size == 88
+  for model in every_naming(traces) {
+    :concurrent([first, second]) = model.tree() else panic("{model.tree()} hasn't two branches")
+    expect ["{first}", "{second}"].has("loop(ask, reply)")
+    expect model.verdict("edit ask preview") == `is unfinished, and could end with ["save"]`
+  }
 }

@@ -1,0 +1,81 @@
+// Helps to write logs in words, each of which is an event.
+
+import discovery { Deviation, Model, Tree, Verdict, discover }
+
+pub type Traces = List<List<Text>>
+
+pub fn events(words: Str) -> List<Text> { words.words().map(word => copy word) }
+
+fn itself(activity: Text) -> Text { activity }
+
+fn model_of(traces: Traces) -> Model<Text> { discover(traces, itself) }
+
+pub fn shape(traces: Traces) -> Text { "{model_of(traces).tree()}" }
+
+pub fn verdict(traces: Traces, words: Str) -> Text {
+  "{model_of(traces).check(events(words), itself)}"
+}
+
+// Every interleaving of one trace from each group.
+pub fn every_mix(groups: [List<Text>]) -> Traces {
+  var mixes: Traces = [[]]
+  for group in groups {
+    mixes = mixes.flat_map(mix => group.flat_map(words => weaves(mix, events(words))))
+  }
+
+  mixes
+}
+
+fn weaves(first: [Text], second: [Text]) -> Traces {
+  if first.is_empty() or second.is_empty() { return [first + second] }
+  weaves(first[1..], second).map(rest => first[..1] + rest)
+    + weaves(first, second[1..]).map(rest => second[..1] + rest)
+}
+
+// A model whose labels are the words' positions in `names`. It answers in the words themselves.
+pub type Renamed { names: List<Text>, model: Model<Int> }
+
+// A model for each order that the activities' names could have.
+pub fn every_naming(traces: Traces) -> List<Renamed> {
+  orders(Set.of(traces.join([])).keys()).map(names => renamed(traces, names))
+}
+
+fn renamed(traces: Traces, names: [Text]) -> Renamed {
+  Renamed { names, model: discover(traces, word => label_in(names, word)) }
+}
+
+fn label_in(names: [Text], word: Text) -> Int { names.find(word) else panic("{word} has no label") }
+
+fn orders(names: [Text]) -> List<List<Text>> {
+  if names.is_empty() { return [[]] }
+  names.flat_map(first => {
+    orders(names.filter(name => name != first)).map(rest => [copy first] + rest)
+  })
+}
+
+// The children of a choice or a concurrent node are sorted as they print.
+pub fn Renamed.tree(self) -> Tree<Text> { @in_words(@model.tree()) }
+
+fn Renamed.in_words(self, tree: Tree<Int>) -> Tree<Text> {
+  match tree {
+    :skip => :skip
+    :activity(label) => :activity(@names[label])
+    :sequence(all) => :sequence(all.map(child => @in_words(child)))
+    :choice(all) => :choice(sorted(all.map(child => @in_words(child))))
+    :concurrent(all) => :concurrent(sorted(all.map(child => @in_words(child))))
+    :loop(body, way_back) => :loop(@in_words(body), @in_words(way_back))
+  }
+}
+
+fn sorted(trees: [Tree<Text>]) -> List<Tree<Text>> { trees.sorted_by(tree => "{tree}") }
+
+pub fn Renamed.verdict(self, words: Str) -> Text {
+  in_words: Verdict<Text> = match @model.check(events(words), word => label_in(@names, word)) {
+    :fits => :fits
+    :unfinished(rest) => :unfinished(rest.map(label => @names[label]))
+    :deviates(Deviation { at, expected }) =>
+      :deviates(Deviation { at, expected: expected.map(label => @names[label]).sorted() })
+  }
+
+  "{in_words}"
+}
