@@ -2,7 +2,7 @@
 // every way to divide the activities in two.
 
 import discovery { Tree }
-import random
+import random { Rng }
 
 import ../src/cuts { Cut }
 import ../src/follows { Follows }
@@ -85,14 +85,11 @@ fn placement(traces: [List<Int>], facts: Facts, activities: [Int]) -> Placement 
   })
 
   loose = guests.filter(guest => guest.size > 1 and placed.has(guest))
-  branches = placed.filter(set => not loose.has(set))
   singles: List<List<Int>> = loose.join([]).map(activity => [activity])
-  together = joined(branches + singles, (own, other) => {
-    singles.any(
-      single => own.has(single[0]) and branches.any(branch => {
-        other.has(branch[0]) and qualifies(traces, facts, branch, single)
-      })
-    )
+  together = joined(placed.filter(set => not loose.has(set)) + singles, (own, branch) => {
+    not singles.has(branch) and (guests + singles).any(guest => {
+      guest.any(activity => own.has(activity)) and qualifies(traces, facts, branch, guest)
+    })
   })
 
   Placement { together, loose }
@@ -215,6 +212,33 @@ test "a small log of loops side by side is cut where its traces show" (seed: u64
 
   for count in [10, 30, 90] {
     expect_textbook_cut(List.filled_by(count, _ => samples.play(tree, edit rng)))
+  }
+}
+
+// Two workers overlap freely. Each has a few runs that begin with its first activity, and its third
+// never ends one.
+fn two_workers(edit rng: Rng) -> List<List<Int>> {
+  labels = samples.labels(5 + rng.below(2), edit rng)
+  workers = labels.chunks(3).map(own => {
+    Tree<Int>.choice(List.filled_by(2 + rng.below(3), _ => {
+      steps = own[..1] + List.filled_by(rng.below(3), _ => own[rng.below(own.size)])
+      Tree<Int>.sequence((steps + [own[rng.below(2)]]).map(step => Tree<Int>.activity(step)))
+    }))
+  })
+
+  List.filled_by(150, _ => samples.play(:concurrent(workers), edit rng))
+}
+
+// A step that's missing ties activities of two branches into a group that neither takes whole.
+test "a log that lacks one step is still cut where its traces show" (seed: u64) {
+  var rng = random.new(seed)
+  traces = two_workers(edit rng)
+  facts = facts_of(traces, [])
+  for (from, to) in facts.edges {
+    if from < to and not facts.starts.has(from) and not facts.starts.has(to) {
+      kept = traces.filter(trace => not facts_of([trace], []).edges.has((from, to)))
+      if not kept.is_empty() { expect_textbook_cut(kept) }
+    }
   }
 }
 
