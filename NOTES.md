@@ -47,8 +47,9 @@
 - Withdrawing an activity that the model doesn't list is refused, even if an earlier withdrawal took
   it out.
 - Activities that were put together count as one branch for the others. So what always comes between
-  some open and some close goes with that pair. A branch that was made by the rule for what the
-  traces don't settle draws in nothing more.
+  some open and some close goes with that pair. That includes an activity that was placed by itself,
+  once it's in a branch. A branch that was made by the rule for what the traces don't settle draws
+  in nothing more.
 - When looking for an activity whose removal lets the rest be split, the miner tries only the eight
   with the most neighbors. After those, it takes any that every trace has exactly once.
 - A label prints in quotes, with JSON's escapes, unless it's a word of ASCII letters, digits and

@@ -150,7 +150,7 @@ go where the traces show that they belong, at every level of the tree:
 "Always" means in every trace that has them. If several branches qualify, they all stay together,
 and if that leaves just one, there's no concurrent split. Activities that weren't seen next to each
 other both ways round are placed as one. If no branch qualifies for them all, and nothing goes with
-them, each is placed by itself.
+them, each is placed by itself. A branch that has grown may then qualify for others.
 
 This has limits:
 - If no branch qualifies, the traces don't settle it. All such activities make one branch if together

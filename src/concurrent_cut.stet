@@ -10,52 +10,49 @@ import ./logs { Log }
 // Returns the nodes of each branch. There's only one branch if the log has no concurrent split.
 pub fn branches(log: Log, follows: Follows) -> List<List<Int>> {
   groups = interleaved_groups(follows)
-  complete = groups.filter(group => can_begin_and_end(follows, group))
-  incomplete = groups.filter(group => not can_begin_and_end(follows, group))
-  placed = with_guests_placed(log, follows, complete + incomplete, incomplete)
-  if not may_split(follows, placed) { return [follows.nodes()] }
+  if not may_split(follows, groups) { return [follows.nodes()] }
 
-  hostless = Set.of(incomplete.filter(group => group.size > 1)).intersection(Set.of(placed))
-  settled = placed.filter(group => not hostless.has(group))
-  with_leftovers_placed(follows, with_each_placed(log, follows, settled, hostless.keys().join([])))
+  complete = groups.filter(group => can_begin_and_end(follows, group))
+  guests = groups.filter(group => not can_begin_and_end(follows, group))
+  placed = with_guests_placed(log, follows, complete + guests, guests, Set())
+
+  // A group with no host may hold rare activities of several branches, which just weren't seen side
+  // by side. So each of its nodes becomes a guest too.
+  hostless = Set.of(guests.filter(group => group.size > 1)).intersection(Set.of(placed))
+  if hostless.is_empty() { return with_leftovers_placed(follows, placed) }
+  singles: List<List<Int>> = hostless.keys().join([]).map(node => [node])
+  parted = placed.filter(group => not hostless.has(group)) + singles
+  with_leftovers_placed(
+    follows,
+    with_guests_placed(log, follows, parted, guests + singles, Set.of(singles)),
+  )
 }
 
 // Joins each guest to all of its hosts. Groups that are joined may be a host where neither was
 // alone, so this goes on until nothing changes. A host is still one when it grows, so the order
-// makes no difference, and nor do the names.
+// makes no difference, and nor do the names. One of the `singles` isn't a host by itself.
 fn with_guests_placed(
   log: Log,
   follows: Follows,
   take groups: List<List<Int>>,
   guests: [List<Int>],
+  singles: Set<List<Int>>,
 ) -> List<List<Int>> {
-  while not guests.is_empty() and may_split(follows, groups) {
+  while not guests.is_empty() and groups.size > 1 {
     decreases groups.size
 
-    fewer = joined(groups, hosts_of(log, follows, groups, guests))
+    offered = groups.filter(group => not singles.has(group))
+    var links = List<List<Int>>()
+    for at, hosts in hosts_of(log, follows, offered, guests) {
+      if not hosts.is_empty() { links.push(guests[at] + hosts.map(host => offered[host][0])) }
+    }
+
+    fewer = joined(follows, groups, links)
     if fewer.size >= groups.size { break }
     groups = fewer
   }
 
   groups
-}
-
-// A group with no host may hold rare activities of several branches, which just weren't seen side
-// by side. So each of its nodes gets a turn as a guest. Those that still have no host come last.
-fn with_each_placed(
-  log: Log,
-  follows: Follows,
-  take groups: List<List<Int>>,
-  nodes: [Int],
-) -> List<List<Int>> {
-  if nodes.is_empty() { return groups }
-  hosts = hosts_of(log, follows, groups, nodes.map(node => [node]))
-  var unplaced = List<List<Int>>()
-  for at, node in nodes {
-    if hosts[at].first() is some(host) { groups[host].push(node) } else { unplaced.push([node]) }
-  }
-
-  joined(groups, hosts) + unplaced
 }
 
 // Joining groups can't make more of them begin or end traces, so a plain loop needs no search.
@@ -64,19 +61,20 @@ fn may_split(follows: Follows, groups: [List<Int>]) -> Bool {
     and groups.count(group => can_end(follows, group)) >= 2
 }
 
-// Joins the groups whose positions are listed together, in the order of their first ones.
-fn joined(groups: [List<Int>], links: [List<Int>]) -> List<List<Int>> {
+// Joins the groups whose nodes are listed together, in the order of their first ones.
+fn joined(follows: Follows, groups: [List<Int>], links: [List<Int>]) -> List<List<Int>> {
   var sets = UnionFind.new()
-  for link in links {
-    for at in link { _ = sets.union(link[0], at) }
+  for link in groups + links {
+    for node in link { _ = sets.union(link[0], node) }
   }
 
+  set_of = sets.labels(follows.activities.size)
   var by_set = Map<Size, List<Int>>()
-  for at, set in sets.labels(groups.size) { by_set.get_or_insert(set, []).extend(groups[at]) }
+  for group in groups { by_set.get_or_insert(set_of[group[0]], []).extend(group) }
   by_set.values()
 }
 
-// For each guest, the positions of its hosts, and of the group that it's in, if any. A host
+// For each guest, the positions of its hosts, apart from a group that has all of it already. A host
 // does what the guest can't, in every trace that has the guest. If the guest never begins a trace,
 // the host has begun before it first comes, and if it never ends one, the host goes on after it
 // last comes.
@@ -86,42 +84,50 @@ fn hosts_of(
   groups: [List<Int>],
   guests: [List<Int>],
 ) -> List<List<Int>> {
-  (group_of, guest_of) = (positions(follows, groups), positions(follows, guests))
+  group_of = positions(follows, groups)
+  var guests_with = Map<Int, List<Int>>()
+  for guest, nodes in guests {
+    for node in nodes {
+      guests_with.get_or_insert(follows.activities[node], []).push(guest)
+    }
+  }
+
   begins = guests.map(guest => can_begin(follows, guest))
   ends = guests.map(guest => can_end(follows, guest))
-  var hosts = guests.map(_ => List.filled_by(groups.size, group => group))
+  var hosts = guests.map(guest => {
+    homes = guest.map(node => group_of.get(follows.activities[node]))
+    List.filled_by(groups.size, group => group).filter(group => homes.any(home => home != group))
+  })
 
   // In a noisy log, a few traces rule out every host, and the rest needn't be read.
-  own = guests.map(guest => group_of.get(follows.activities[guest[0]]))
   var undecided = List.filled_by(guests.size, guest => guest)
 
   // Events are counted through the whole log, so these needn't be cleared for each trace.
   var now = 0, group_seen = groups.map(_ => -1), guest_seen = guests.map(_ => -1)
   for trace in log {
-    while undecided.last() is some(guest) and hosts[guest].all(group => group == own[guest]) {
-      undecided.pop()
-    }
+    while undecided.last() is some(guest) and hosts[guest].is_empty() { undecided.pop() }
 
     if undecided.is_empty() { break }
     start = now
     var need_later = List<Int>()
     for activity in trace {
-      // This comes first, so that a guest's own group is always kept.
-      if group_of.get(activity) is some(group) { group_seen[group] = now }
-      if guest_of.get(activity) is some(guest) {
-        if guest_seen[guest] < start {
-          if not begins[guest] { hosts[guest].retain(group => group_seen[group] >= start) }
-          if not ends[guest] { need_later.push(guest) }
-        }
+      if guests_with.get(activity) is some(own) {
+        for guest in own {
+          if guest_seen[guest] < start {
+            if not begins[guest] { hosts[guest].retain(group => group_seen[group] >= start) }
+            if not ends[guest] { need_later.push(guest) }
+          }
 
-        guest_seen[guest] = now
+          guest_seen[guest] = now
+        }
       }
 
+      if group_of.get(activity) is some(group) { group_seen[group] = now }
       now += 1
     }
 
     for guest in need_later {
-      hosts[guest].retain(group => group_seen[group] >= guest_seen[guest])
+      hosts[guest].retain(group => group_seen[group] > guest_seen[guest])
     }
   }
 
