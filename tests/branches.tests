@@ -109,3 +109,29 @@ test "an activity goes with a branch that took in another by itself, whatever th
     expect model.verdict("edit ask preview") == `is unfinished, and could end with ["save"]`
   }
 }
+
+fn log_of(traces: [Text]) -> Traces { traces.map(words => events(words)) }
+
+test "what ends traces isn't run beside the branch that has always begun before it" {
+  for model in every_naming(log_of(["ask reply", "ask reply ask"])) {
+    expect "{model.tree()}" == "loop(sequence(ask, choice(reply, skip)), skip)"
+    expect model.verdict("reply ask") == `deviates at position 0, which allows ["ask"]`
+  }
+}
+
+test "what begins traces isn't run beside the branch that always goes on after it" {
+  for model in every_naming(log_of(["sign review", "review sign review"])) {
+    expect "{model.tree()}" == "loop(sequence(choice(sign, skip), review), skip)"
+    expect model.verdict("review sign") == `is unfinished, and could end with ["review"]`
+  }
+}
+
+test "a branch isn't run beside the activities that belong with it" {
+  for model in every_naming(log_of(["ask reply", "ask reply ask", "ask deny", "ask deny ask"])) {
+    expect "{model.tree()}" == "loop(sequence(ask, choice(deny, reply, skip)), skip)"
+  }
+
+  for model in every_naming(log_of(["ask reply", "ask reply ask", "beg reply", "beg reply beg"])) {
+    expect model.verdict("reply") == `deviates at position 0, which allows ["ask", "beg"]`
+  }
+}
