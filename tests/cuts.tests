@@ -1,10 +1,12 @@
 // Compares the cuts that the miner finds with their textbook definitions, which are tried here on
-// every way to divide the activities in two.
+// every way to divide the activities in two. The fallbacks are held to the same plain model of
+// where an activity belongs.
 
 import discovery { Tree }
 import random { Rng }
 
 import ../src/cuts { Cut }
+import ../src/fallbacks
 import ../src/follows { Follows }
 import ../src/process { Operator }
 import ./samples
@@ -248,4 +250,68 @@ test "concurrent branches aren't made by guessing which beginning goes with whic
   expect is_cut(facts_of(traces, [1, 2, 3, 4]), :concurrent, [1, 4], [3, 2])
   expect cut_in(traces) is none
   expect_textbook_cut(traces)
+}
+
+// The activities that a fallback might run beside the rest, from its first choice to its last. The
+// log mustn't have more than eight.
+fn strays_in_turn(traces: [List<Int>], facts: Facts, activities: [Int]) -> List<Int> {
+  busiest = activities.sorted_by(activity => {
+    steps = facts.edges.keys().sum(((from, to)) => Int(from == activity) + Int(to == activity))
+    -(steps + Int(begins(facts, [activity])) + Int(ends(facts, [activity])))
+  })
+
+  busiest.filter(stray => cut_in(traces.map(trace => without(trace, stray))) is not none)
+    + busiest.filter(stray => traces.all(trace => without(trace, stray).size == trace.size - 1))
+}
+
+fn without(activities: [Int], gone: Int) -> List<Int> {
+  activities.filter(activity => activity != gone)
+}
+
+fn expect_nothing_parted(traces: [List<Int>]) {
+  log = Set.of(traces)
+  follows = Follows.of(log)
+  if follows.edges.is_empty() or cuts.find(log, follows) is not none { return }
+  (facts, activities) = (facts_of(traces, []), follows.activities)
+
+  // A loop with a silent way back comes first if every end leads back to every start.
+  if facts.ends.all(end => facts.starts.all(start => facts.edges.has((end, start)))) { return }
+
+  stray = if fallbacks.choose(log, follows) is :cut(cut) { cut.parts[1].first() } else { none }
+  groups = overlapping(facts, activities)
+  Placement { together, loose } = placement(traces, facts, activities)
+  if stray is some(apart) {
+    guests = groups.filter(group => not begins(facts, group) or not ends(facts, group))
+    for guest in guests + loose.join([]).map(activity => List.filled(1, activity)) {
+      for branch in groups.filter(group => not group.has(guest[0]) and not loose.has(group)) {
+        if qualifies(traces, facts, branch, guest) {
+          expect not guest.has(apart) and qualifies(traces, facts, without(branch, apart), guest)
+        }
+      }
+    }
+  }
+
+  // An activity is only passed over if it was put together with another group.
+  choices = strays_in_turn(traces, facts, activities)
+  passed_over = if stray is some(apart) {
+    choices[..choices.find(apart) else panic("{apart} isn't one of the choices")]
+  } else {
+    choices[..]
+  }
+
+  for activity in passed_over {
+    expect together.any(
+      set => set.has(activity) and not groups.any(group => { set.all(member => group.has(member)) })
+    )
+  }
+}
+
+test "a fallback takes its first choice that parts nothing from its branch" (seed: u64) {
+  var rng = random.new(seed)
+  for _ in 0..20 {
+    (count, length) = (2 + rng.below(4), 2 + rng.below(12))
+    expect_nothing_parted(List.filled_by(1 + rng.below(5), _ => {
+      List.filled_by(1 + rng.below(length), _ => rng.below(count))
+    }))
+  }
 }
