@@ -19,7 +19,8 @@
    withdrawal, they're those of the traces that are still accepted.
 6. Where my traces show which branch an activity belongs to, it's in that branch, whatever the
    activities are named. They have to show the overlap: an activity that wasn't seen to overlap with
-   a branch stays where it is, and isn't parted from that branch.
+   a branch stays where it is, and no concurrent split parts it from that branch. This outranks the
+   fallbacks, so an activity that's shown to belong with a branch is never run beside the rest.
 7. At a noise level of p, no more than p percent of my traces are set aside, and the model replays
    every one of the others.
 8. Whether a trace is set aside never depends on the order of my log or on the activities' names.
@@ -51,7 +52,8 @@
   once it's in a branch. A branch that was made by the rule for what the traces don't settle draws
   in nothing more.
 - When looking for an activity whose removal lets the rest be split, the miner tries only the eight
-  with the most neighbors. After those, it takes any that every trace has exactly once.
+  with the most neighbors. After those, it takes any that every trace has exactly once. One that
+  rule 6 keeps in its branch still counts among the eight.
 - A label prints in quotes, with JSON's escapes, unless it's a word of ASCII letters, digits and
   underscores that isn't `skip` or an operator's name.
   That goes for habits and findings too, so no label can pass for "the beginning" or "the end".

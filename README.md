@@ -152,6 +152,10 @@ and if that leaves just one, there's no concurrent split. Activities that weren'
 other both ways round are placed as one. If no branch qualifies for them all, and nothing goes with
 them, each is placed by itself. A branch that has grown may then qualify for others.
 
+The fallbacks keep to this. An activity that goes with a branch is never the one that's run beside
+the rest, and nor is one without which that branch wouldn't qualify. So `ask reply` and
+`ask reply ask` give `loop(sequence(ask, choice(reply, skip)), skip)`.
+
 This has limits:
 - If no branch qualifies, the traces don't settle it. All such activities make one branch if together
   they can begin and end a trace, and otherwise they join the first branch by label. So there a name

@@ -7,52 +7,80 @@ import graph { UnionFind }
 import ./follows { Follows }
 import ./logs { Log }
 
+// The groups once each guest has joined its hosts, the nodes of the guests that found one, and the
+// searches that found them.
+pub type Placement {
+  groups: List<List<Int>>,
+  hosted: Set<Int> = Set(),
+  searches: List<Search> = [],
+}
+
+// For each guest, `hosts` has positions in `groups`.
+data Search { groups: List<List<Int>>, guests: List<List<Int>>, hosts: List<List<Int>> }
+
 // Returns the nodes of each branch. There's only one branch if the log has no concurrent split.
 pub fn branches(log: Log, follows: Follows) -> List<List<Int>> {
   groups = interleaved_groups(follows)
   if not may_split(follows, groups) { return [follows.nodes()] }
+  with_leftovers_placed(follows, placement_of(log, follows, groups).groups)
+}
 
+pub fn Placement.of(log: Log, follows: Follows) -> Placement {
+  placement_of(log, follows, interleaved_groups(follows))
+}
+
+fn placement_of(log: Log, follows: Follows, groups: [List<Int>]) -> Placement {
   complete = groups.filter(group => can_begin_and_end(follows, group))
   guests = groups.filter(group => not can_begin_and_end(follows, group))
-  placed = with_guests_placed(log, follows, complete + guests, guests, Set())
+  var placement = Placement { groups: complete + guests }
+  placement.place(log, follows, guests, Set())
 
   // A group with no host may hold rare activities of several branches, which just weren't seen side
   // by side. So each of its nodes becomes a guest too.
-  hostless = Set.of(guests.filter(group => group.size > 1)).intersection(Set.of(placed))
-  if hostless.is_empty() { return with_leftovers_placed(follows, placed) }
+  hostless = Set.of(guests.filter(group => group.size > 1)).intersection(Set.of(placement.groups))
+  if hostless.is_empty() { return placement }
   singles: List<List<Int>> = hostless.keys().join([]).map(node => [node])
-  parted = placed.filter(group => not hostless.has(group)) + singles
-  with_leftovers_placed(
-    follows,
-    with_guests_placed(log, follows, parted, guests + singles, Set.of(singles)),
-  )
+  placement.groups = placement.groups.filter(group => not hostless.has(group)) + singles
+  placement.place(log, follows, guests + singles, Set.of(singles))
+  placement
 }
 
 // Joins each guest to all of its hosts. Groups that are joined may be a host where neither was
 // alone, so this goes on until nothing changes. A host is still one when it grows, so the order
 // makes no difference, and nor do the names. One of the `singles` isn't a host by itself.
-fn with_guests_placed(
+fn Placement.place(
+  edit self,
   log: Log,
   follows: Follows,
-  take groups: List<List<Int>>,
   guests: [List<Int>],
   singles: Set<List<Int>>,
-) -> List<List<Int>> {
-  while not guests.is_empty() and groups.size > 1 {
-    decreases groups.size
+) {
+  while not guests.is_empty() and @groups.size > 1 {
+    decreases @groups.size
 
-    offered = groups.filter(group => not singles.has(group))
+    groups = @groups.filter(group => not singles.has(group))
+    hosts = hosts_of(log, follows, groups, guests)
     var links = List<List<Int>>()
-    for at, hosts in hosts_of(log, follows, offered, guests) {
-      if not hosts.is_empty() { links.push(guests[at] + hosts.map(host => offered[host][0])) }
+    for at, guest in guests {
+      if hosts[at].is_empty() { continue }
+      @hosted.extend(guest)
+      links.push(guest + hosts[at].map(host => groups[host][0]))
     }
 
-    fewer = joined(follows, groups, links)
-    if fewer.size >= groups.size { break }
-    groups = fewer
+    fewer = joined(follows, @groups, links)
+    if fewer.size >= @groups.size { break }
+    @groups = fewer
+    @searches.push(Search { groups, guests, hosts })
   }
+}
 
-  groups
+// Whether taking a node out would part a guest from a host: it's in the guest, or the host wouldn't
+// be one without it.
+pub fn Placement.needs(self, log: Log, follows: Follows, node: Int) -> Bool {
+  @hosted.has(node) or @searches.any(search => {
+    rest = search.groups.map(group => group.filter(other => other != node))
+    hosts_among(log, follows, rest, search.guests, search.hosts) != search.hosts
+  })
 }
 
 // Joining groups can't make more of them begin or end traces, so a plain loop needs no search.
@@ -74,15 +102,31 @@ fn joined(follows: Follows, groups: [List<Int>], links: [List<Int>]) -> List<Lis
   by_set.values()
 }
 
-// For each guest, the positions of its hosts, apart from a group that has all of it already. A host
-// does what the guest can't, in every trace that has the guest. If the guest never begins a trace,
-// the host has begun before it first comes, and if it never ends one, the host goes on after it
-// last comes.
+// For each guest, the positions of its hosts, apart from a group that has all of it already.
 fn hosts_of(
   log: Log,
   follows: Follows,
   groups: [List<Int>],
   guests: [List<Int>],
+) -> List<List<Int>> {
+  group_of = positions(follows, groups)
+  others = guests.map(guest => {
+    homes = guest.map(node => group_of.get(follows.activities[node]))
+    List.filled_by(groups.size, group => group).filter(group => homes.any(home => home != group))
+  })
+
+  hosts_among(log, follows, groups, guests, others)
+}
+
+// Keeps those of each guest's `hosts` that really are. A host does what the guest can't, in every
+// trace that has the guest. If the guest never begins a trace, the host has begun before it first
+// comes, and if it never ends one, the host goes on after it last comes.
+fn hosts_among(
+  log: Log,
+  follows: Follows,
+  groups: [List<Int>],
+  guests: [List<Int>],
+  take hosts: List<List<Int>>,
 ) -> List<List<Int>> {
   group_of = positions(follows, groups)
   var guests_with = Map<Int, List<Int>>()
@@ -94,10 +138,6 @@ fn hosts_of(
 
   begins = guests.map(guest => can_begin(follows, guest))
   ends = guests.map(guest => can_end(follows, guest))
-  var hosts = guests.map(guest => {
-    homes = guest.map(node => group_of.get(follows.activities[node]))
-    List.filled_by(groups.size, group => group).filter(group => homes.any(home => home != group))
-  })
 
   // In a noisy log, a few traces rule out every host, and the rest needn't be read.
   var undecided = List.filled_by(guests.size, guest => guest)

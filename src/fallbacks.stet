@@ -1,6 +1,7 @@
 // What to do with a log that has no cut. The fallbacks go from the most exact to the loosest, and
 // each one sets an activity apart or shortens a trace, so that mining comes to an end.
 
+import ./concurrent_cut { Placement }
 import ./cuts { Cut }
 import ./follows { Follows }
 import ./logs { Log, has_step }
@@ -66,15 +67,20 @@ fn repeat(follows: Follows, lasts: [Int], firsts: [Int]) -> Plan {
 
 // Finds an activity to run beside all the others. In a small log, one that can happen at any time
 // hasn't been seen next to each of them, so it hides their structure and leaves no cut of its own.
+// What the traces show to belong together is never parted for it.
 fn stray_node(log: Log, follows: Follows) -> Int? {
   candidates = most_connected_first(follows)
+  placement = Placement.of(log, follows)
   for node in candidates.first_items(max_activities_tried) {
+    if placement.needs(log, follows, node) { continue }
     rest = without(log, follows.activities[node])
     if cuts.find(rest, Follows.of(rest)) is not none { return node }
   }
 
   once = once_in_every_trace(log)
-  candidates.first_where(node => once.has(follows.activities[node]))
+  candidates.first_where(node => {
+    once.has(follows.activities[node]) and not placement.needs(log, follows, node)
+  })
 }
 
 // An activity that has no fixed place has more neighbors than those that do.

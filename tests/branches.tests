@@ -135,3 +135,11 @@ test "a branch isn't run beside the activities that belong with it" {
     expect model.verdict("reply") == `deviates at position 0, which allows ["ask", "beg"]`
   }
 }
+
+// Note is in the branch that surrounds reply, but that branch would do so without it.
+test "an activity that nothing needs still runs beside the rest" {
+  rounds = log_of(["ask reply ask", "beg reply beg"])
+  for model in every_naming(rounds + log_of(["ask note reply beg", "beg reply note ask"])) {
+    expect "{model.tree()}" == "concurrent(choice(note, skip), loop(choice(ask, beg), reply))"
+  }
+}
