@@ -1,6 +1,7 @@
 // Helps to write logs in words, each of which is an event.
 
 import discovery { Deviation, Model, Tree, Verdict, discover }
+import random
 
 pub type Traces = List<List<Text>>
 
@@ -38,6 +39,15 @@ pub type Renamed { names: List<Text>, model: Model<Int> }
 // A model for each order that the activities' names could have.
 pub fn every_naming(traces: Traces) -> List<Renamed> {
   orders(Set.of(traces.join([])).keys()).map(names => renamed(traces, names))
+}
+
+// Models for a few of those orders, where there are too many to try.
+pub fn some_namings(traces: Traces) -> List<Renamed> {
+  var rng = random.new(1), names = Set.of(traces.join([])).keys()
+  List.filled_by(20, _ => {
+    rng.shuffle(edit names)
+    renamed(traces, names)
+  })
 }
 
 fn renamed(traces: Traces, names: [Text]) -> Renamed {
