@@ -5,6 +5,7 @@
 import discovery { Tree }
 import random { Rng }
 
+import ../src/concurrent_cut
 import ../src/cuts { Cut }
 import ../src/fallbacks
 import ../src/follows { Follows }
@@ -149,7 +150,16 @@ fn expect_textbook_cut(traces: [List<Int>]) {
     })
     .first()
 
-  found = cut_in(traces)
+  var found = cut_in(traces)
+  if first_to_fit == :concurrent {
+    // The branches are checked below, as they were before any were made into a loop.
+    (log, follows) = (Set.of(traces), Follows.of(Set.of(traces)))
+    branches = concurrent_cut.branches(log, follows).map(nodes => follows.activities_at(nodes))
+    expect branches.size >= 2
+    expect_whole_rounds(traces, branches, found else panic("no cut was found"))
+    found = Cut { operator: :concurrent, parts: branches }
+  }
+
   expect found.map(cut => cut.operator) == first_to_fit
   cut = found else return
   expect cut.parts.join([]).sorted() == activities
@@ -175,6 +185,84 @@ fn expect_textbook_cut(traces: [List<Int>]) {
   for (left, right) in both_sided {
     if cut.operator == :loop and is_cut(facts, :loop, left, right) {
       expect right.all(activity => cut.parts[1].has(activity))
+    }
+  }
+}
+
+// Some branches that together split as a loop, with an activity of each in every round.
+data Rework { branches: List<List<Int>>, way_back: List<Int> }
+
+fn Rework.activities(self) -> List<Int> { @branches.join([]).sorted() }
+
+fn reworks(traces: [List<Int>], branches: [List<Int>]) -> List<Rework> {
+  var found = List<Rework>()
+  for (chosen, _) in divisions(List.filled_by(branches.size, at => at)) {
+    if chosen.size < 2 { continue }
+    own = chosen.map(at => copy branches[at])
+    activities = own.join([]).sorted()
+    pieces = traces
+      .map(trace => trace.filter(activity => activities.has(activity)))
+      .filter(piece => not piece.is_empty())
+    facts = facts_of(pieces, [])
+    for (body, way_back) in divisions(activities) {
+      if way_back.is_empty() or not is_cut(facts, :loop, body, way_back) { continue }
+      rounds = pieces.flat_map(piece => rounds_of(piece, way_back))
+      if rounds.all(round => own.all(branch => round.any(activity => branch.has(activity)))) {
+        found.push(Rework { branches: own, way_back })
+      }
+    }
+  }
+
+  found
+}
+
+fn rounds_of(trace: [Int], way_back: [Int]) -> List<List<Int>> {
+  var rounds: List<List<Int>> = [[]]
+  for activity in trace {
+    if way_back.has(activity) { rounds.push([]) } else { rounds[rounds.size - 1].push(activity) }
+  }
+
+  rounds.filter(round => not round.is_empty())
+}
+
+// README.md gives this limit: the miner can't try every set of branches.
+fn is_tried(rework: Rework, all: [Rework], branch_count: Int) -> Bool {
+  owner = rework.branches.first_where(branch => branch.has(rework.way_back[0]))
+  rework.branches.size >= branch_count - 1 or rework.branches.all(branch => {
+    all.any(pair => {
+      pair.branches.size == 2
+        and pair.branches.has(branch)
+        and pair.branches.any(own => own == owner)
+    })
+  })
+}
+
+fn expect_whole_rounds(traces: [List<Int>], branches: [List<Int>], cut: Cut) {
+  all = reworks(traces, branches)
+  parts = cut.parts.map(part => part.sorted())
+  if cut.operator == :loop {
+    expect all.any(rework => rework.branches.size == branches.size and rework.way_back == parts[1])
+  } else {
+    expect cut.operator == :concurrent
+    for part in parts {
+      expect branches.any(branch => branch.sorted() == part)
+        or all.any(rework => rework.activities() == part)
+    }
+  }
+
+  // A loop is taken if each of the others is apart from it or lies within it.
+  for rework in all {
+    rivals = all.filter(other => other.branches.any(branch => rework.branches.has(branch)))
+    is_settled = rivals.all(other => {
+      other.branches.all(branch => rework.branches.has(branch))
+        and (other.branches != rework.branches
+          or other.way_back.all(activity => rework.way_back.has(activity)))
+    })
+
+    if is_settled and rework.branches.size == branches.size {
+      expect cut.operator == :loop and parts[1] == rework.way_back
+    } else if is_settled and is_tried(rework, all, branches.size) {
+      expect cut.operator == :concurrent and parts.has(rework.activities())
     }
   }
 }
@@ -240,6 +328,22 @@ test "a log that lacks one step is still cut where its traces show" (seed: u64) 
     if from < to and not facts.starts.has(from) and not facts.starts.has(to) {
       kept = traces.filter(trace => not facts_of([trace], []).edges.has((from, to)))
       if not kept.is_empty() { expect_textbook_cut(kept) }
+    }
+  }
+}
+
+test "branches are made into a loop just where every round has each of them" (seed: u64) {
+  var rng = random.new(seed), labels = samples.labels(7, edit rng)
+  (way_back, beside) = (samples.any_tree(labels.split_off(6), edit rng), labels.split_off(5))
+  work = [labels[..3], labels[3..4], labels[4..]].map(own => samples.any_tree(own, edit rng))
+  rework: Tree<Int> = :loop(:concurrent(work), way_back)
+  for tree in [rework, :concurrent([rework, samples.any_tree(beside, edit rng)])] {
+    for count in [20, 100] {
+      expect_textbook_cut(
+        List
+          .filled_by(count, _ => samples.play(tree, edit rng))
+          .filter(trace => not trace.is_empty())
+      )
     }
   }
 }

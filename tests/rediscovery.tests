@@ -141,6 +141,31 @@ test "short loops are rediscovered beside other branches, whatever their names" 
   expect_rediscovered(:loop(hello, tree), runs.map(run => [20] + run + [20]) + [[20]])
 }
 
+test "a loop around concurrent work is rediscovered, alone and beside another branch" (seed: u64) {
+  var rng = random.new(seed), labels = samples.labels(12, edit rng)
+
+  // Two branches with ways back of their own would leave no concurrent split to start from.
+  var branches: List<Tree<Int>> = [any_branch(labels.split_off(8 + rng.below(3)), edit rng)]
+  for _ in 0..=rng.below(2) {
+    branches.push(stage(labels.split_off(labels.size - 1 - rng.below(2)), edit rng))
+  }
+
+  (way_back, rounds) = (stage(labels[1..2 + rng.below(2)], edit rng), overlapping_runs(branches))
+  var runs = copy rounds
+  for back in plain.runs_of(way_back, 2) {
+    for round in rounds {
+      runs.extend([round + back + rounds[0], rounds[0] + back + round])
+    }
+  }
+
+  tree: Tree<Int> = :loop(:concurrent(branches), way_back)
+  expect_rediscovered(tree, runs)
+
+  beside: List<List<Int>> = [[labels[0]]]
+  mixes = one_way_round(runs, beside) + one_way_round(beside, runs)
+  expect_rediscovered(:concurrent([tree, :activity(labels[0])]), mixes)
+}
+
 fn expect_rediscovered(tree: Tree<Int>, runs: [List<Int>]) {
   expect tidied(discover(runs, label => label).tree()) == tidied(tree)
 }
