@@ -1,6 +1,11 @@
 # Notes
 
 ## Open questions about the spec
+- What if rounds are whole between one way back, but not between another? For now each way back is
+  judged by itself. So if every redo has a test on both sides and a fix needn't, redo makes the loop
+  around the test, and fix stays in an inner loop beside it.
+- Does a trace that skips a loop altogether have a round that lacks a branch? For now it has no
+  rounds, so the loop is kept whole, and is optional.
 - What should withdrawing an activity that every accepted trace has, such as register, give? By
   rule 10 the new model would accept nothing, so its runs would be stuck from the start, against
   rule 2. Taking the step out of its sequence would accept new traces, against rule 10. For now it's
@@ -17,7 +22,7 @@
 5. Short of running out of stack, I get a tree for any log, and each of my activities is in it
    exactly once. With a noise level, those are the activities of the traces that are left. After a
    withdrawal, they're those of the traces that are still accepted.
-6. Where my traces show which branch an activity belongs to, it's in that branch, whatever the
+6. Where my traces show which branch or round an activity belongs to, it's there, whatever the
    activities are named. They have to show the overlap: an activity that wasn't seen to overlap with
    a branch stays where it is, and no concurrent split parts it from that branch. This outranks the
    fallbacks, so an activity that's shown to belong with a branch is never run beside the rest.

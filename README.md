@@ -156,12 +156,25 @@ The fallbacks keep to this. An activity that goes with a branch is never the one
 the rest, and nor is one without which that branch wouldn't qualify. So `ask reply` and
 `ask reply ask` give `loop(sequence(ask, choice(reply, skip)), skip)`.
 
+Where some concurrent branches, taken together, split as a loop with a way back, and every round of
+every trace has an activity of each of them, they're that loop. A round is a stretch before, between
+or after the ways back. Other branches stay beside it. So if test runs beside build and ship in every
+round, the tree is `loop(concurrent(sequence(build, ship), test), redo)`.
+
 This has limits:
 - If no branch qualifies, the traces don't settle it. All such activities make one branch if together
   they can begin and end a trace, and otherwise they join the first branch by label. So there a name
   can still change the tree, as it can in the fallbacks, which break ties by label.
 - The log has to show the overlap. If `treat` was never seen both just before and just after `bill`,
   it stays in bill's branch, even if it always lies between two reviews.
+- If some round lacks a branch, the traces don't settle it, and that branch stays beside the loop.
+  One round with no test gives `concurrent(loop(sequence(build, ship), redo), loop(test, skip))`.
+- Nor do they settle it for a branch that's in every round of two loops, which stays beside both. If
+  ways back only split a round between them, the loop gets the one with the most events in the
+  different traces, or none if they tie.
+- The miner can't try every set of branches. Of those that are in all the rounds, it tries them all,
+  all but one, and those that each make a loop with the way back's own branch. If there are five or
+  more, a small log can hide a loop of just a few of them.
 
 The model often allows runs that nobody recorded. To the miner, a trace that was seen once counts as
 much as any other.

@@ -175,7 +175,7 @@ fn hosts_among(
 }
 
 // The position of each activity's group, for the activities that are in one.
-fn positions(follows: Follows, groups: [List<Int>]) -> Map<Int, Int> {
+pub fn positions(follows: Follows, groups: [List<Int>]) -> Map<Int, Int> {
   var position = Map<Int, Int>()
   for at, group in groups {
     for node in group { position[follows.activities[node]] = at }

@@ -1,11 +1,11 @@
 // Looks in a log and its directly-follows graph for the mark of an operator.
 
-import graph { UnionFind }
-
 import ./concurrent_cut
 import ./follows { Follows }
 import ./logs { Log, has_step, may_cross, occurs }
+import ./loop_cut
 import ./process { Operator }
+import ./rework
 import ./sequence_cut
 
 // An operator, and the activities of each of its operands.
@@ -37,8 +37,14 @@ pub fn find(log: Log, follows: Follows) -> Cut? {
 
   cut_of(follows, :choice, alternatives(follows))
     else cut_of(follows, :sequence, sequence_cut.stages(follows))
-    else cut_of(follows, :concurrent, concurrent_cut.branches(log, follows))
-    else cut_of(follows, :loop, body_and_way_back(follows))
+    else overlapping_cut(log, follows)
+    else cut_of(follows, :loop, loop_cut.parts(follows, loop_cut.ways_back(follows).join([])))
+}
+
+// Branches that overlap are concurrent, unless they all keep to the rounds of one loop.
+fn overlapping_cut(log: Log, follows: Follows) -> Cut? {
+  (operator, groups) = rework.regrouped(log, follows, concurrent_cut.branches(log, follows))
+  cut_of(follows, operator, groups)
 }
 
 // Makes a cut of some groups of nodes, if they fit. So what proposes them needs no proof.
@@ -81,35 +87,3 @@ fn places(node_count: Size, groups: [List<Int>]) -> List<Int>? {
 fn alternatives(follows: Follows) -> List<List<Int>> {
   follows.graph().connected_components().to_lists()
 }
-
-// A loop's body has all the starts and ends. The other nodes form islands, and an island is a way
-// back if it's only entered from every end at once, and only left for every start at once.
-fn body_and_way_back(follows: Follows) -> List<List<Int>> {
-  nodes = follows.nodes()
-  is_inner = nodes.map(node => not follows.is_start[node] and not follows.is_end[node])
-
-  var islands = UnionFind.new()
-  var entered_from = nodes.map(_ => List<Int>()), left_for = nodes.map(_ => List<Int>())
-  for (from, to) in follows.edges {
-    match (is_inner[from], is_inner[to]) {
-      (true, true) => _ = islands.union(from, to)
-      (false, true) => entered_from[to].push(from)
-      (true, false) => left_for[from].push(to)
-      (false, false) => {}
-    }
-  }
-
-  (starts, ends) = (follows.starts(), follows.ends())
-  island = islands.labels(nodes.size)
-  var in_body = Set<Int>()
-  for node in nodes {
-    fits = is_none_or_all(entered_from[node], ends) and is_none_or_all(left_for[node], starts)
-    if not is_inner[node] or not fits { in_body.add(island[node]) }
-  }
-
-  body = nodes.filter(node => in_body.has(island[node]))
-  way_back = nodes.filter(node => not in_body.has(island[node]))
-  if way_back.is_empty() { [body] } else { [body, way_back] }
-}
-
-fn is_none_or_all(nodes: [Int], all: [Int]) -> Bool { nodes.is_empty() or nodes.sorted() == all }

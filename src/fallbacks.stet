@@ -73,7 +73,7 @@ fn stray_node(log: Log, follows: Follows) -> Int? {
   placement = Placement.of(log, follows)
   for node in candidates.first_items(max_activities_tried) {
     if placement.needs(log, follows, node) { continue }
-    rest = without(log, follows.activities[node])
+    rest = logs.projected(log, activity => activity != follows.activities[node])
     if cuts.find(rest, Follows.of(rest)) is not none { return node }
   }
 
@@ -92,10 +92,6 @@ fn most_connected_first(follows: Follows) -> List<Int> {
   }
 
   follows.nodes().sorted_by(node => -degree[node])
-}
-
-fn without(log: Log, activity: Int) -> Log {
-  Set.of(log.map(trace => trace.filter(other => other != activity)))
 }
 
 fn once_in_every_trace(log: Log) -> Set<Int> {

@@ -195,6 +195,11 @@ fn Halves.add_loop(edit self, trace: [Int], on_left: Set<Int>) {
   }
 }
 
+// What's left of the log's traces with only some of their activities. That may be nothing.
+pub fn projected(log: Log, is_kept: fn(Int) -> Bool) -> Log {
+  Set.of(log.map(trace => trace.filter(is_kept)))
+}
+
 // Whether a new turn begins somewhere in the trace.
 pub spec fn has_turns(trace: [Int], lasts: Set<Int>, firsts: Set<Int>) -> Bool {
   any at in 1..trace.size { lasts.has(trace[at - 1]) and firsts.has(trace[at]) }

@@ -1,5 +1,7 @@
 // A loop around concurrent work keeps its rounds whole. Each word is an event.
 
+import random
+
 import ./words { Traces, events, every_mix, every_naming, shape, some_namings }
 
 // Every trace of one to `most` rounds, with a way back between them.
@@ -43,5 +45,96 @@ test "a branch that some round lacks stays beside the loop" {
   expect traces.size == 36
   for model in every_naming(traces) {
     expect "{model.tree()}" == "concurrent(loop(sequence(build, ship), redo), loop(test, skip))"
+  }
+}
+
+test "a branch that only some rounds have stays beside the loop of the others" {
+  for model in some_namings(
+    reworked(every_mix([["build ship"], ["test"], ["lint", ""]]), "redo", 2)
+  ) {
+    expect "{model.tree()}" == "concurrent(choice(loop(lint, skip), skip), {rework})"
+  }
+}
+
+test "a branch that's in every round stays beside a loop that it doesn't wait for" {
+  traces = every_mix([in_words(releases(2)), ["ping pong", "ping pong ping pong"]]).filter(mix => {
+    mix.split_where(word => word == "redo").all(round => round.has("ping") or round.has("pong"))
+  })
+
+  for model in some_namings(traces) {
+    expect "{model.tree()}" == "concurrent({rework}, loop(sequence(ping, pong), skip))"
+  }
+}
+
+test "a trace that skips the whole loop has no round that lacks a branch" {
+  for model in some_namings(every_mix([in_words(releases(2)) + [""], ["bill"]])) {
+    expect "{model.tree()}" == "concurrent(bill, choice({rework}, skip))"
+  }
+}
+
+test "a way back that splits a round belongs to an inner loop" {
+  rounds = every_mix([["build ship", "build ship fix build ship"], ["test"]])
+  for model in some_namings(reworked(rounds, "redo", 2)) {
+    expect "{model.tree()}" == "loop(concurrent(loop(sequence(build, ship), fix), test), redo)"
+  }
+}
+
+test "of two ways back that only split a round between them, the commoner is the outer one" {
+  retries = in_words(reworked(every_mix([["build ship"], ["test"]]), "retry", 2))
+  traces = releases(3)
+    + retries.map(words => events(words))
+    + [events("test build ship redo build ship retry test build ship")]
+  for model in some_namings(traces) {
+    expect "{model.tree()}"
+      == "loop(concurrent(loop(sequence(build, ship), retry), loop(test, skip)), redo)"
+  }
+}
+
+// Enough interleavings of two logs of one size to show that they overlap freely.
+fn overlapped(firsts: Traces, seconds: Traces) -> Traces {
+  in_turns(firsts, seconds) + in_turns(seconds, firsts)
+}
+
+fn in_turns(firsts: Traces, seconds: Traces) -> Traces {
+  var traces: Traces = []
+  for at, first in firsts {
+    second = seconds[at]
+    for i in 0..=first.size {
+      for j in 0..=second.size {
+        traces.push(first[..i] + second[..j] + first[i..] + second[j..])
+      }
+    }
+  }
+
+  traces
+}
+
+const review = "loop(concurrent(proof, sequence(write, send)), reject)"
+
+fn reviews() -> Traces {
+  reworked(every_mix([["write send"], ["proof"]]), "reject", 2)
+}
+
+test "two loops side by side each keep their own rounds" {
+  for model in some_namings(overlapped(releases(2), reviews())) {
+    expect "{model.tree()}" == "concurrent({review}, {rework})"
+  }
+}
+
+test "a branch that's in every round of two loops stays beside both" {
+  var rng = random.new(1)
+  var traces = overlapped(releases(2), reviews())
+  for edit trace in traces {
+    for _ in 0..5 { trace.insert(rng.below(trace.size + 1), "ping") }
+  }
+
+  for way_back in ["redo", "reject"] {
+    traces.retain(trace => {
+      trace.split_where(word => word == way_back).all(round => round.has("ping"))
+    })
+  }
+
+  for model in some_namings(traces) {
+    expect "{model.tree()}" == "concurrent({review}, {rework}, loop(ping, skip))"
   }
 }
