@@ -1,6 +1,11 @@
 # Notes
 
 ## Open questions about the spec
+- May a fallback take an activity out of a branch that needs it to qualify for another? For now it
+  may not, since running ask beside reply and deny lets a reply come first. The exception is one that
+  every trace has exactly once. In `pay pack ship`, `pack pay ship` and `ship pay pack`, pay is never
+  last, but only a loop could keep to that, and it would let a job be dropped or done twice. So that
+  log still gives `concurrent(pack, pay, ship)`, which accepts `pack ship pay`.
 - What if rounds are whole between one way back, but not between another? For now each way back is
   judged by itself. So if every redo has a test on both sides and a fix needn't, redo makes the loop
   around the test, and fix stays in an inner loop beside it.

@@ -153,8 +153,8 @@ other both ways round are placed as one. If no branch qualifies for them all, an
 them, each is placed by itself. A branch that has grown may then qualify for others.
 
 The fallbacks keep to this. An activity that goes with a branch is never the one that's run beside
-the rest, and nor is one without which that branch wouldn't qualify. So `ask reply` and
-`ask reply ask` give `loop(sequence(ask, choice(reply, skip)), skip)`.
+the rest. So `ask reply` and `ask reply ask` give `loop(sequence(ask, choice(reply, skip)), skip)`.
+Nor is one without which that branch wouldn't qualify, unless every trace has it exactly once.
 
 Where some concurrent branches, taken together, split as a loop with a way back, and every round of
 every trace has an activity of each of them, they're that loop. A round is a stretch before, between

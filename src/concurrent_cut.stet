@@ -74,10 +74,11 @@ fn Placement.place(
   }
 }
 
-// Whether taking a node out would part a guest from a host: it's in the guest, or the host wouldn't
-// be one without it.
-pub fn Placement.needs(self, log: Log, follows: Follows, node: Int) -> Bool {
-  @hosted.has(node) or @searches.any(search => {
+pub fn Placement.has_host_for(self, node: Int) -> Bool { @hosted.has(node) }
+
+// Whether some host wouldn't be one without the node.
+pub fn Placement.relies_on(self, log: Log, follows: Follows, node: Int) -> Bool {
+  @searches.any(search => {
     rest = search.groups.map(group => group.filter(other => other != node))
     hosts_among(log, follows, rest, search.guests, search.hosts) != search.hosts
   })

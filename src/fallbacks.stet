@@ -67,19 +67,25 @@ fn repeat(follows: Follows, lasts: [Int], firsts: [Int]) -> Plan {
 
 // Finds an activity to run beside all the others. In a small log, one that can happen at any time
 // hasn't been seen next to each of them, so it hides their structure and leaves no cut of its own.
-// What the traces show to belong together is never parted for it.
+// A guest is never taken from its host, and a host keeps what it relies on. That leaves out what
+// every trace has once, which a loop would let the model drop or repeat.
 fn stray_node(log: Log, follows: Follows) -> Int? {
   candidates = most_connected_first(follows)
   placement = Placement.of(log, follows)
   for node in candidates.first_items(max_activities_tried) {
-    if placement.needs(log, follows, node) { continue }
+    if placement.has_host_for(node) { continue }
+    if placement.relies_on(log, follows, node)
+        and not once_in_every_trace(log).has(follows.activities[node]) {
+      continue
+    }
+
     rest = logs.projected(log, activity => activity != follows.activities[node])
     if cuts.find(rest, Follows.of(rest)) is not none { return node }
   }
 
   once = once_in_every_trace(log)
   candidates.first_where(node => {
-    once.has(follows.activities[node]) and not placement.needs(log, follows, node)
+    once.has(follows.activities[node]) and not placement.has_host_for(node)
   })
 }
 

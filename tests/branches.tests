@@ -143,3 +143,10 @@ test "an activity that nothing needs still runs beside the rest" {
     expect "{model.tree()}" == "concurrent(choice(note, skip), loop(choice(ask, beg), reply))"
   }
 }
+
+// Pack or ship always comes after pay. NOTES.md has this as an open question.
+test "activities that every trace has once aren't put in a loop to keep a branch whole" {
+  for model in every_naming(log_of(["pay pack ship", "pack pay ship", "ship pay pack"])) {
+    expect "{model.tree()}" == "concurrent(pack, pay, ship)"
+  }
+}

@@ -365,7 +365,11 @@ fn strays_in_turn(traces: [List<Int>], facts: Facts, activities: [Int]) -> List<
   })
 
   busiest.filter(stray => cut_in(traces.map(trace => without(trace, stray))) is not none)
-    + busiest.filter(stray => traces.all(trace => without(trace, stray).size == trace.size - 1))
+    + busiest.filter(stray => is_once(traces, stray))
+}
+
+fn is_once(traces: [List<Int>], activity: Int) -> Bool {
+  traces.all(trace => trace.count(event => event == activity) == 1)
 }
 
 fn without(activities: [Int], gone: Int) -> List<Int> {
@@ -389,7 +393,8 @@ fn expect_nothing_parted(traces: [List<Int>]) {
     for guest in guests + loose.join([]).map(activity => List.filled(1, activity)) {
       for branch in groups.filter(group => not group.has(guest[0]) and not loose.has(group)) {
         if qualifies(traces, facts, branch, guest) {
-          expect not guest.has(apart) and qualifies(traces, facts, without(branch, apart), guest)
+          expect not guest.has(apart)
+          expect qualifies(traces, facts, without(branch, apart), guest) or is_once(traces, apart)
         }
       }
     }
