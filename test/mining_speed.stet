@@ -1,0 +1,53 @@
+// Where activities are set apart one at a time, each should cost about one reading of the log. This
+// mines such logs, and compares that with the time that it takes to collect their steps.
+
+import discovery { discover }
+import random
+import unix { Process }
+
+const jobs = 500
+const max_readings_per_job = 3
+
+fn itself(job: Int) -> Int { job }
+
+// In each run, the jobs finish in the order of their number plus a random delay.
+fn runs_of_jobs(runs: Size, max_delay: Int) -> List<List<Int>> {
+  var rng = random.new(1)
+  List.filled_by(runs, _ => {
+    times = List.filled_by(jobs, job => F64(job) + F64(max_delay) * rng.float())
+    List.filled_by(jobs, itself).sorted_by(job => times[job])
+  })
+}
+
+fn cpu_micros() -> Int {
+  :ok(user, system, _) = Process.resource_usage() else panic("the CPU time can't be read")
+  user + system
+}
+
+fn step_count(log: [List<Int>]) -> Int {
+  var steps = Set<(Int, Int)>()
+  for trace in log {
+    for at in 1..trace.size { steps.add((trace[at - 1], trace[at])) }
+  }
+
+  steps.size
+}
+
+fn is_mined_quickly(runs: Size, max_delay: Int) -> Bool {
+  log = runs_of_jobs(runs, max_delay)
+  start = cpu_micros()
+  model = discover(log, itself)
+  mined = cpu_micros()
+  var steps = 0
+  for _ in 0..jobs { steps = max(steps, step_count(log)) }
+  (mining, reading) = (mined - start, cpu_micros() - mined)
+  Console.print(
+    "{runs} runs with delays to {max_delay} and {steps} steps: mined in {mining} us, and read once for each job in {reading} us"
+  )
+
+  model.summarize(log, itself).fitting == runs and mining <= max_readings_per_job * reading
+}
+
+fn main() -> u8 {
+  if is_mined_quickly(50, 100) { 0 } else { 1 }
+}
