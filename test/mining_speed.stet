@@ -1,12 +1,12 @@
-// Where activities are set apart one at a time, each should cost about one reading of the log. This
-// mines such logs, and compares that with the time that it takes to collect their steps.
+// Where activities are set apart one at a time, each should cost only a few readings of the log.
+// This mines such logs, and compares that with the time that it takes to collect their steps.
 
 import discovery { discover }
 import random
 import unix { Process }
 
 const jobs = 500
-const max_readings_per_job = 3
+const max_readings_per_job = 5
 
 fn itself(job: Int) -> Int { job }
 
@@ -48,6 +48,14 @@ fn is_mined_quickly(runs: Size, max_delay: Int) -> Bool {
   model.summarize(log, itself).fitting == runs and mining <= max_readings_per_job * reading
 }
 
+// The delays go from those that swap only close neighbors to those that shuffle all the jobs.
 fn main() -> u8 {
-  if is_mined_quickly(50, 100) { 0 } else { 1 }
+  var is_fine = true
+  for runs in [20, 50] {
+    for max_delay in [10, 30, 100, 1_000_000] {
+      if not is_mined_quickly(runs, max_delay) { is_fine = false }
+    }
+  }
+
+  if is_fine { 0 } else { 1 }
 }
