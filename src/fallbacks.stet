@@ -5,6 +5,7 @@ import ./concurrent_cut { Placement }
 import ./cuts { Cut }
 import ./follows { Follows }
 import ./logs { Log, has_step }
+import ./tangle
 
 // Trying an activity means reading the whole log again, so only the likeliest few are tried. The
 // model replays the log either way.
@@ -33,15 +34,15 @@ pub fn choose(log: Log, follows: Follows) -> Plan {
   claim if follows.describes(log) { result.fits(log) }
 
   (starts, ends, all) = (follows.starts(), follows.ends(), follows.nodes())
-  restarts = follows.edges.count(((from, to)) => follows.is_end[from] and follows.is_start[to])
+  restarts = restart_count(follows)
+  if always_restarts(follows) { return repeat(follows, ends, starts) }
 
-  // Every end leads back to every start, which is as sure a mark of a loop as any cut's.
-  if restarts > 0 and restarts == ends.size * starts.size { return repeat(follows, ends, starts) }
-
-  if stray_node(log, follows) is some(stray) {
-    others = all.filter(node => node != stray)
-    if cuts.cut_of(follows, :concurrent, [others, [stray]]) is some(cut) { return :cut(cut) }
-  }
+  var strays = tangled_strays(log, follows)
+  if strays.is_empty() and stray_node(log, follows) is some(stray) { strays.push(stray) }
+  is_stray = Set.of(strays)
+  var groups: List<List<Int>> = [all.filter(node => not is_stray.has(node))]
+  for stray in strays.reversed() { groups.push([stray]) }
+  if cuts.cut_of(follows, :concurrent, groups) is some(cut) { return :cut(cut) }
 
   if restarts > 0 { return repeat(follows, ends, starts) }
   if follows.edges.any(((_, to)) => follows.is_start[to]) { return repeat(follows, all, starts) }
@@ -49,6 +50,16 @@ pub fn choose(log: Log, follows: Follows) -> Plan {
   // The permissive loop: any activity, any number of times.
   prove follows.edges.has(follows.edges.key_at(0))
   repeat(follows, all, all)
+}
+
+fn restart_count(follows: Follows) -> Int {
+  follows.edges.count(((from, to)) => follows.is_end[from] and follows.is_start[to])
+}
+
+// Every end leads back to every start, which is as sure a mark of a loop as any cut's.
+fn always_restarts(follows: Follows) -> Bool {
+  restarts = restart_count(follows)
+  restarts > 0 and restarts == follows.ends().size * follows.starts().size
 }
 
 fn repeat(follows: Follows, lasts: [Int], firsts: [Int]) -> Plan {
@@ -87,6 +98,29 @@ fn stray_node(log: Log, follows: Follows) -> Int? {
   candidates.first_where(node => {
     once.has(follows.activities[node]) and not placement.has_host_for(node)
   })
+}
+
+// The nodes that `stray_node` would give one after another, for as long as what's left is plainly
+// tangled. That can be most of a log's activities, and this needn't build its graph again for each.
+fn tangled_strays(log: Log, follows: Follows) -> List<Int> {
+  var strays = List<Int>()
+  if busiest_if_tangled(follows) is none { return strays }
+  once = once_in_every_trace(log)
+  var rest = copy follows, traces = log.keys()
+  for _ in 0..once.size {
+    candidates = busiest_if_tangled(rest) else break
+    node = candidates.first_where(node => once.has(rest.activities[node])) else break
+    strays.push(follows.node_of(rest.activities[node]))
+    rest.remove_single(node, edit traces)
+  }
+
+  strays
+}
+
+fn busiest_if_tangled(follows: Follows) -> List<Int>? {
+  candidates = most_connected_first(follows)
+  is_tangled = tangle.is_tangled(follows, candidates.first_items(max_activities_tried))
+  if is_tangled and not always_restarts(follows) { candidates } else { none }
 }
 
 // An activity that has no fixed place has more neighbors than those that do.

@@ -166,3 +166,31 @@ pub fn Follows.graph(self) -> Graph {
 pub fn Follows.activities_at(self, nodes: [Int]) -> List<Int> {
   nodes.map(node => @activities[node])
 }
+
+pub fn Follows.node_of(self, activity: Int) -> Int {
+  @activities.partition_point(other => other < activity)
+}
+
+// Takes an activity out of the graph, and out of its traces, which each have it once.
+pub fn Follows.remove_single(edit self, node: Int, edit traces: [List<Int>]) {
+  gone = @activities.remove(node)
+  _ = @is_start.remove(node)
+  _ = @is_end.remove(node)
+  var edges = Set<(Int, Int)>()
+  edges.reserve(@edges.size)
+  for (from, to) in @edges {
+    if from != node and to != node { edges.add((from - Int(from > node), to - Int(to > node))) }
+  }
+
+  @edges = edges
+  for edit trace in traces {
+    at = trace.find(gone) else panic("a trace lacks the activity")
+    _ = trace.remove(at)
+    match (trace.get(at - 1), trace.get(at)) {
+      (some(from), some(to)) => _ = @edges.add((@node_of(from), @node_of(to)))
+      (none, some(first)) => @is_start[@node_of(first)] = true
+      (some(last), none) => @is_end[@node_of(last)] = true
+      (none, none) => {}
+    }
+  }
+}
