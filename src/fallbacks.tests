@@ -67,10 +67,18 @@ fn runs_of_jobs(edit rng: Rng) -> Log {
     List.filled_by(jobs, job => job).sorted_by(job => times[job])
   })
 
-  match kind {
-    0 => for at in 0..traces.size { traces.push(traces[at] + [stray] + traces[at]) }
-    1 => for edit trace in traces { trace.insert(rng.below(jobs), rng.below(jobs)) }
-    else => {}
+  if kind <= 1 {
+    for at in 0..traces.size { traces.push(traces[at] + [stray] + traces[at]) }
+  }
+
+  // A sign-off ends every trace, which hides the loop, and comes once in the middle too.
+  if kind == 1 {
+    for edit trace in traces { trace.push(stray + 1) }
+    traces[0].insert(jobs / 2, stray + 1)
+  }
+
+  if kind == 2 {
+    for edit trace in traces { trace.insert(rng.below(jobs), rng.below(jobs)) }
   }
 
   Set.of(traces)
