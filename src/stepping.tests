@@ -1,6 +1,7 @@
 import random
 
 import ../tests/samples
+import ./mined { Mined }
 import ./miner
 
 fn replayed(process: Process, trace: [Int]) -> Process? {
@@ -67,4 +68,30 @@ test "a run's state stays small on models mined from noisy logs" {
   }
 
   expect 10 * all_peaks <= 21 * all_models
+}
+
+// A loop that's still to come is shared with the model, so a step only works on the rest.
+fn size_outside_loops(process: Process) -> Int {
+  :branch(branch) = process else return 1
+  if branch.operator == :loop { return 1 }
+  1 + size_outside_loops(branch.left) + size_outside_loops(branch.right)
+}
+
+test "a run's readings don't pile up in the nested loops of long sessions" {
+  for seed in 0..12 {
+    var rng = random.new(u64(seed))
+    pages = 100 + rng.below(400)
+    log = List.filled_by(10, _ => {
+      List.filled_by(200, _ => F64(pages).pow(rng.float()).to_int_clamped(1, pages))
+    })
+
+    mined = Mined.of(log)
+    for trace in log {
+      var rest = mined.process
+      for activity in mined.alphabet.numbers_of(trace) {
+        rest = after(rest, activity) else panic("it was recorded")
+        expect size_outside_loops(rest) <= size_of(mined.process)
+      }
+    }
+  }
 }
