@@ -106,6 +106,25 @@ pub fn Process.may_have(self, activity: Int) -> Bool {
   span.low <= activity <= span.high
 }
 
+// Whether the other's activities all lie in the range of this one's.
+pub fn Process.spans(self, other: Process) -> Bool {
+  @span().low <= other.span().low and other.span().high <= @span().high
+}
+
+// Whether it has no activities.
+pub fn Process.is_idle(self) -> Bool {
+  claim every trace: List<Int> {
+    if result and trace.size > 0 { not @allows(trace) }
+  } by {
+    if trace.size > 0 {
+      span_has_all(self, trace[0])
+      if not @has(trace[0]) { run_has_no_other(self, trace, trace[0]) }
+    }
+  }
+
+  @span().low > @span().high
+}
+
 proof fn span_has_all(process: Process, activity: Int) {
   claim if process.has(activity) { process.span().low <= activity <= process.span().high }
 
@@ -246,4 +265,21 @@ pub proof fn loop_allows(body: Process, way_back: Process, trace: [Int], at: Int
   require body.allows(trace[..at]), way_back.allows(trace[at..again]), whole.allows(trace[again..])
 
   claim whole.allows(trace)
+}
+
+pub proof fn skip_adds_nothing(operator: Operator, process: Process) {
+  require operator is :sequence | :concurrent
+  claim every trace: List<Int> {
+    join(operator, process, :skip).allows(trace) == process.allows(trace)
+      and join(operator, :skip, process).allows(trace) == process.allows(trace)
+  } by {
+    woven_alone(trace)
+  }
+}
+
+proof fn woven_alone(trace: [Int]) {
+  claim every other: List<Int> {
+    interleaves(trace, other, []) == (other == trace)
+      and interleaves(trace, [], other) == (other == trace)
+  }
 }

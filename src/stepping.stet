@@ -3,8 +3,10 @@
 
 part proofs/stepping
 
+import ./inclusion { covers, has_runs_of, includes }
 import ./process {
   Branch, Operator, Process, interleaves, join, loop_allows, optional_allows_empty, sequence_allows,
+  skip_adds_nothing,
 }
 
 pub spec fn goes_on(rest: Process?, trace: [Int]) -> Bool {
@@ -55,7 +57,7 @@ pub fn after(process: Process, activity: Int) -> Process? {
     :choice => either(left, right)
     :sequence => {
       proof sequence_rest(branch.left, branch.right, activity, left, right)
-      either(followed_by(left, branch.right), right)
+      either(between_turns(followed_by(left, branch.right)), right)
     }
     :concurrent => {
       proof concurrent_rest(branch.left, branch.right, activity, left, right)
@@ -64,7 +66,7 @@ pub fn after(process: Process, activity: Int) -> Process? {
     :loop => {
       proof loop_rest(branch.left, branch.right, activity, left, right)
       in_body = left.map(rest => join(:sequence, rest, later_turns(process, branch.right)))
-      either(in_body, followed_by(right, process))
+      either(between_turns(in_body), followed_by(right, process))
     }
   }
 }
@@ -110,6 +112,35 @@ fn later_turns(whole: Process, way_back: Process) -> Process {
   join(:choice, :skip, join(:sequence, way_back, whole))
 }
 
+// In a loop with a silent way back, a turn that could end here adds nothing if a new turn could do
+// all that's left of it. Forgetting it keeps each loop around this one from having two readings.
+fn between_turns(take rest: Process?) -> Process? {
+  claim (result is none) == (old rest is none)
+  claim every trace: List<Int> { goes_on(result, trace) == goes_on(old rest, trace) }
+  claim if result is some(made) and old rest is some(given) { has_no_others(made, given, :skip) }
+
+  if rest is some(:branch(branch))
+      and branch.operator == :sequence
+      and branch.left.is_optional()
+      and repeated_body(branch.right) is some(body)
+      and covers(body, branch.left) {
+    proof turn_adds_nothing(body, branch.left)
+    return join(:sequence, :skip, branch.right)
+  }
+
+  rest
+}
+
+// The body of a loop with a silent way back, if the process is that loop's later turns.
+fn repeated_body(process: Process) -> read Process? {
+  claim if result is some(body) { process == later_turns(join(:loop, body, :skip), :skip) }
+
+  :branch(Branch { operator: :choice, left: :skip, right: again, .. }) = process else return none
+  :branch(Branch { operator: :sequence, left: :skip, right: whole, .. }) = again else return none
+  :branch(Branch { operator: :loop, left: body, right: :skip, .. }) = whole else return none
+  body
+}
+
 fn either(take first: Process?, take second: Process?) -> Process? {
   claim (result is none) == (old first is none and old second is none)
   claim every trace: List<Int> {
@@ -142,7 +173,8 @@ fn union(known: Process, more: Process) -> Process {
   merged(known, more) else join(:choice, known, more)
 }
 
-// Folds `more` into an alternative of `known` that differs from it in one operand at most.
+// Folds `more` into an alternative of `known` that it includes, or that differs from it in one
+// operand at most.
 fn merged(known: Process, more: Process) -> Process? {
   claim if result is some(both) {
     is_union(both, known, more) and has_no_others(both, known, more)
@@ -151,6 +183,7 @@ fn merged(known: Process, more: Process) -> Process? {
   decreases (more.node_count(), 0, known.node_count())
 
   if known == more { return known }
+  if includes(more, known) { return more }
   :branch(a) = known else return none
   if a.operator == :choice {
     if merged(a.right, more) is some(right) { return join(:choice, a.left, right) }

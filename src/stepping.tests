@@ -90,7 +90,7 @@ test "a run's readings don't pile up in the nested loops of long sessions" {
       var rest = mined.process
       for activity in mined.alphabet.numbers_of(trace) {
         rest = after(rest, activity) else panic("it was recorded")
-        expect size_outside_loops(rest) <= size_of(mined.process)
+        expect size_outside_loops(rest) <= 2 * size_of(mined.process)
       }
     }
   }

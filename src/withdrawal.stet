@@ -3,7 +3,9 @@
 part proofs/withdrawal
 
 import ./miner
-import ./process { Operator, Process, interleaves, interleaving_has, join, run_has_no_other }
+import ./process {
+  Operator, Process, interleaves, interleaving_has, join, run_has_no_other, skip_adds_nothing,
+}
 import ./stepping { goes_on }
 import ./tree { spelled }
 

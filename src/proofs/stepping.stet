@@ -145,3 +145,23 @@ pub proof fn begins_as_its_runs_do(process: Process, trace: List<Int>) {
     }
   }
 }
+
+// Why `between_turns` may forget the rest of a turn.
+proof fn turn_adds_nothing(body: Process, rest: Process) {
+  spec later = later_turns(join(:loop, body, :skip), :skip)
+
+  require rest.is_optional(), has_runs_of(body, rest)
+
+  claim every trace: List<Int> {
+    join(:sequence, rest, later).allows(trace) == join(:sequence, :skip, later).allows(trace)
+  } by {
+    optional_allows_empty(rest)
+    skip_adds_nothing(:sequence, later)
+    skip_adds_nothing(:sequence, join(:loop, body, :skip))
+    prove every at in 1..=trace.size {
+      if body.allows(trace[..at]) and later.allows(trace[at..]) { later.allows(trace) }
+    } by {
+      if at < trace.size { loop_allows(body, :skip, trace, at, at) }
+    }
+  }
+}

@@ -114,20 +114,3 @@ proof fn loop_without(
     loop_without(body, way_back, activity, left, right, trace[again..])
   }
 }
-
-proof fn skip_adds_nothing(operator: Operator, process: Process) {
-  require operator is :sequence | :concurrent
-  claim every trace: List<Int> {
-    join(operator, process, :skip).allows(trace) == process.allows(trace)
-      and join(operator, :skip, process).allows(trace) == process.allows(trace)
-  } by {
-    woven_alone(trace)
-  }
-}
-
-proof fn woven_alone(trace: [Int]) {
-  claim every other: List<Int> {
-    interleaves(trace, other, []) == (other == trace)
-      and interleaves(trace, [], other) == (other == trace)
-  }
-}

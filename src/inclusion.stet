@@ -1,0 +1,74 @@
+// Tells from their shapes that one process allows all that another does. A "no" may be wrong, and
+// only costs a replay some time.
+
+part proofs/inclusion
+
+import ./process { Operator, Process, interleaves, join, optional_allows_empty, skip_adds_nothing }
+
+// Whether `whole` allows each run of `part`, except perhaps the empty one.
+pub spec fn has_runs_of(whole: Process, part: Process) -> Bool {
+  every trace: List<Int> {
+    if trace.size > 0 and part.allows(trace) { whole.allows(trace) }
+  }
+}
+
+pub spec fn has_all_runs_of(whole: Process, part: Process) -> Bool {
+  every trace: List<Int> {
+    if part.allows(trace) { whole.allows(trace) }
+  }
+}
+
+// allow(deep-input): it only goes as deep as the processes, whose depth follows the mined tree's.
+pub fn includes(whole: Process, part: Process) -> Bool {
+  claim if result { has_all_runs_of(whole, part) }
+  decreases (whole.node_count() + part.node_count(), 1)
+
+  proof optional_allows_empty(whole)
+  proof optional_allows_empty(part)
+  (whole.is_optional() or not part.is_optional()) and covers(whole, part)
+}
+
+// The ranges of activities say which way to go, so no pair of nodes is compared twice. Trying one
+// way and then another could take exponential time.
+// allow(deep-input): it only goes as deep as the processes, whose depth follows the mined tree's.
+pub fn covers(whole: Process, part: Process) -> Bool {
+  claim if result { has_runs_of(whole, part) }
+  decreases (whole.node_count() + part.node_count(), 0)
+
+  if part.is_idle() { return true }
+  if not whole.spans(part) { return false }
+  if part == whole { return true }
+  if part is :branch(own) and own.operator != :loop and own.left is :skip {
+    proof skip_comes_first(own.operator, own.right)
+    return covers(whole, own.right)
+  }
+
+  :branch(branch) = whole else return false
+  (left, right) = (branch.left, branch.right)
+  if part is :branch(own) {
+    if own.operator == :choice and left.spans(part) == right.spans(part) {
+      return covers(whole, own.left) and covers(whole, own.right)
+    }
+
+    if own.operator == branch.operator
+        and own.operator is :sequence | :concurrent
+        and left.spans(own.left)
+        and right.spans(own.right) {
+      proof operands_include(own.operator, left, right, own.left, own.right)
+      return includes(right, own.right) and includes(left, own.left)
+    }
+  }
+
+  match branch.operator {
+    :choice => covers(left, part) or covers(right, part)
+    :loop => covers(left, part)
+    :sequence | :concurrent => {
+      proof other_is_skipped(branch.operator, left, right)
+      if right.spans(part) {
+        left.is_optional() and covers(right, part)
+      } else {
+        right.is_optional() and covers(left, part)
+      }
+    }
+  }
+}
