@@ -51,16 +51,17 @@ fn likely_partners(log: Log, follows: Follows, branches: [List<Int>]) -> Map<Int
 
   // Events are counted through the whole log, so these needn't be cleared for each trace.
   var now = 0, node_seen = is_inner.map(_ => -1), branch_seen = branches.map(_ => -1)
-  var is_after_end = branches.map(_ => false), traces_with = branches.map(_ => List<Int>())
+  var latest = branches.map(nodes => nodes[0]), traces_with = branches.map(_ => List<Int>())
+  var closes_branch = is_inner.map(_ => false)
   var in_every_round = Map<Int, List<Int>>()
   for trace in log {
     start = now
-    var entered = List<Int>()
+    var begun = List<Int>(), entered = List<Int>()
     for activity in trace {
       (branch, node) = places[activity]
       if branch_seen[branch] < start {
-        traces_with[branch].push(start)
-      } else if is_inner[node] and is_after_end[branch] {
+        begun.push(branch)
+      } else if is_inner[node] and follows.is_end[latest[branch]] {
         round_start = max(node_seen[node], start)
         in_every_round
           .get_or_insert_by(node, () => List.filled_by(branches.size, at => at))
@@ -69,8 +70,13 @@ fn likely_partners(log: Log, follows: Follows, branches: [List<Int>]) -> Map<Int
       }
 
       (node_seen[node], branch_seen[branch]) = (now, now)
-      is_after_end[branch] = follows.is_end[node]
+      latest[branch] = node
       now += 1
+    }
+
+    for branch in begun {
+      traces_with[branch].push(start)
+      closes_branch[latest[branch]] = true
     }
 
     for node in entered {
@@ -78,11 +84,15 @@ fn likely_partners(log: Log, follows: Follows, branches: [List<Int>]) -> Map<Int
     }
   }
 
+  // Each activity of a partner comes just before the way back, so it has to be able to end a round.
+  may_join = branches.map(nodes => nodes.all(node => closes_branch[node]))
   var partners = Map<Int, Set<Int>>()
   for node, others in in_every_round {
     (owner, _) = places[follows.activities[node]]
-    for other in others.filter(other => traces_with[other] == traces_with[owner]) {
-      partners.get_or_insert(owner, Set()).add(other)
+    for other in others {
+      if may_join[other] and traces_with[other] == traces_with[owner] {
+        partners.get_or_insert(owner, Set()).add(other)
+      }
     }
   }
 
