@@ -104,11 +104,15 @@ fn stray_node(log: Log, follows: Follows) -> Int? {
 // tangled. That can be most of a log's activities, and this needn't build its graph again for each.
 fn tangled_strays(log: Log, follows: Follows) -> List<Int> {
   var strays = List<Int>()
-  if busiest_if_tangled(follows) is none { return strays }
+  events = event_counts(log)
+  if not events.values().has(log.size) or busiest_if_tangled(follows, events) is none {
+    return strays
+  }
+
   once = once_in_every_trace(log)
   var rest = copy follows, traces = log.keys()
   for _ in 0..once.size {
-    candidates = busiest_if_tangled(rest) else break
+    candidates = busiest_if_tangled(rest, events) else break
     node = candidates.first_where(node => once.has(rest.activities[node])) else break
     strays.push(follows.node_of(rest.activities[node]))
     rest.remove_single(node, edit traces)
@@ -117,9 +121,9 @@ fn tangled_strays(log: Log, follows: Follows) -> List<Int> {
   strays
 }
 
-fn busiest_if_tangled(follows: Follows) -> List<Int>? {
+fn busiest_if_tangled(follows: Follows, events: Map<Int, Int>) -> List<Int>? {
   candidates = most_connected_first(follows)
-  is_tangled = tangle.is_tangled(follows, candidates.first_items(max_activities_tried))
+  is_tangled = tangle.is_tangled(follows, events, candidates.first_items(max_activities_tried))
   if is_tangled and not always_restarts(follows) { candidates } else { none }
 }
 
@@ -132,6 +136,15 @@ fn most_connected_first(follows: Follows) -> List<Int> {
   }
 
   follows.nodes().sorted_by(node => -degree[node])
+}
+
+fn event_counts(log: Log) -> Map<Int, Int> {
+  var counts = Map<Int, Int>()
+  for trace in log {
+    for activity in trace { counts.increment(activity) }
+  }
+
+  counts
 }
 
 fn once_in_every_trace(log: Log) -> Set<Int> {

@@ -59,9 +59,9 @@ test "a stray activity is found among many that have fewer neighbors" {
   expect set_apart(log) == stray
 }
 
-// Runs of jobs that finish a little out of order. Some logs have rework, or a job that comes twice.
+// Runs of jobs that finish a little out of order. Some logs have rework, or activities that repeat.
 fn runs_of_jobs(edit rng: Rng) -> Log {
-  (jobs, max_delay, kind) = (12 + rng.below(50), 2 + rng.below(30), rng.below(4))
+  (jobs, max_delay, kind) = (12 + rng.below(50), 2 + rng.below(30), rng.below(5))
   var traces = List.filled_by(2 + rng.below(4), _ => {
     times = List.filled_by(jobs, job => job + rng.below(max_delay))
     List.filled_by(jobs, job => job).sorted_by(job => times[job])
@@ -81,6 +81,16 @@ fn runs_of_jobs(edit rng: Rng) -> Log {
     for edit trace in traces { trace.insert(rng.below(jobs), rng.below(jobs)) }
   }
 
+  // One or two heartbeats come between most of the jobs, and may overlap with them all.
+  if kind == 3 {
+    beats = 1 + rng.below(2)
+    for edit trace in traces {
+      for _ in 0..rng.below(4 * jobs) {
+        trace.insert(rng.below(trace.size + 1), stray + rng.below(beats))
+      }
+    }
+  }
+
   Set.of(traces)
 }
 
@@ -92,7 +102,7 @@ test "a log that's called tangled has no cut, with or without any of the nodes" 
     follows = Follows.of(log)
     has_cut = cuts.find(log, follows) is not none
     for node, activity in follows.activities {
-      if tangle.is_tangled(follows, [node, rng.below(follows.activities.size)]) {
+      if tangle.is_tangled(follows, event_counts(log), [node, rng.below(follows.activities.size)]) {
         rest = without(log, activity)
         expect not has_cut and cuts.find(rest, Follows.of(rest)) is none
       }

@@ -1,5 +1,5 @@
-// Tells from a log's graph alone that it has no cut, and that taking out an activity would leave
-// none. A "no" only means that the log has to be read to find out.
+// Tells from a log's graph that it has no cut, and that taking out an activity would leave none.
+// A "no" only means that the log has to be read to find out.
 //
 // Without a node, the others keep their edges, starts and ends. Its sources only gain edges to its
 // targets, and these may begin or end traces where it did.
@@ -8,10 +8,14 @@ import graph { Graph }
 
 import ./follows { Follows }
 
-// Whether the log surely has no cut, as it is or without any one of the nodes.
-pub fn is_tangled(follows: Follows, nodes: [Int]) -> Bool {
+// Whether the log surely has no cut, as it is or without any one of the nodes. `events` says how
+// many each activity has.
+pub fn is_tangled(follows: Follows, events: Map<Int, Int>, nodes: [Int]) -> Bool {
   forward = follows.graph()
-  if may_overlap(forward) { return false }
+  if may_overlap(forward, follows.activities.map(activity => events[activity]), nodes) {
+    return false
+  }
+
   backward = forward.reversed()
 
   // Leaving them all out at once is quicker, and is usually enough.
@@ -19,10 +23,18 @@ pub fn is_tangled(follows: Follows, nodes: [Int]) -> Bool {
     or nodes.all(node => holds_without(follows, forward, backward, [node]))
 }
 
-// Each node of the smallest concurrent branch has an edge to at least half of the nodes.
-fn may_overlap(forward: Graph) -> Bool {
-  most = List.filled_by(forward.node_count, node => forward.successors(node).size).max() else 0
-  2 * most >= (forward.node_count - 1) / 2
+// Each node of the smallest concurrent branch has an edge to every node outside it, which is at
+// least half of them. A node gains no more edges than the one that's gone had, and never has more
+// edges than events.
+fn may_overlap(forward: Graph, events: [Int], gone: [Int]) -> Bool {
+  left = forward.node_count - 1
+  most_edges = List.filled_by(forward.node_count, node => {
+    gained = gone.map(other => if other == node { 0 } else { forward.successors(other).size })
+    min(events[node], forward.successors(node).size + (gained.max() else 0))
+  })
+
+  busy = most_edges.filter(edges => 2 * edges >= left)
+  busy.any(edges => edges >= left - busy.size)
 }
 
 // Whether paths that avoid some nodes rule out a choice, a sequence and a loop.

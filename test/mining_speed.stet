@@ -33,8 +33,17 @@ fn step_count(log: [List<Int>]) -> Int {
   steps.size
 }
 
-fn is_mined_quickly(runs: Size, max_delay: Int) -> Bool {
-  log = runs_of_jobs(runs, max_delay)
+// A heartbeat has far more neighbors than any job, but too few to be a concurrent branch.
+fn with_heartbeat(take log: List<List<Int>>) -> List<List<Int>> {
+  var rng = random.new(2)
+  for edit trace in log {
+    for _ in 0..jobs / 100 { trace.insert(rng.below(trace.size), -1) }
+  }
+
+  log
+}
+
+fn is_mined_quickly(name: Str, log: [List<Int>]) -> Bool {
   start = cpu_micros()
   model = discover(log, itself)
   mined = cpu_micros()
@@ -42,18 +51,19 @@ fn is_mined_quickly(runs: Size, max_delay: Int) -> Bool {
   for _ in 0..jobs { steps = max(steps, step_count(log)) }
   (mining, reading) = (mined - start, cpu_micros() - mined)
   Console.print(
-    "{runs} runs with delays to {max_delay} and {steps} steps: mined in {mining} us, and read once for each job in {reading} us"
+    "{name} and {steps} steps: mined in {mining} us, and read once for each job in {reading} us"
   )
 
-  model.summarize(log, itself).fitting == runs and mining <= max_readings_per_job * reading
+  model.summarize(log, itself).fitting == log.size and mining <= max_readings_per_job * reading
 }
 
 // The delays go from those that swap only close neighbors to those that shuffle all the jobs.
 fn main() -> u8 {
-  var is_fine = true
+  var is_fine = is_mined_quickly("a heartbeat", with_heartbeat(runs_of_jobs(50, 100)))
   for runs in [20, 50] {
     for max_delay in [10, 30, 100, 1_000_000] {
-      if not is_mined_quickly(runs, max_delay) { is_fine = false }
+      log = runs_of_jobs(runs, max_delay)
+      if not is_mined_quickly("{runs} runs with delays to {max_delay}", log) { is_fine = false }
     }
   }
 
