@@ -11,12 +11,6 @@
   around the test, and fix stays in an inner loop beside it.
 - Does a trace that skips a loop altogether have a round that lacks a branch? For now it has no
   rounds, so the loop is kept whole, and is optional.
-- What should withdrawing an activity that every accepted trace has, such as register, give? By
-  rule 10 the new model would accept nothing, so its runs would be stuck from the start, against
-  rule 2. Taking the step out of its sequence would accept new traces, against rule 10. For now it's
-  refused, with a failure that names the activity.
-- Should withdrawing ward from `choice(sequence(admit, ward, release), discharge)` take admit and
-  release with it? For now it does, since rules 2 and 10 leave them no place in the tree.
 
 ## Rules that must always hold
 1. The model replays every trace that I gave it, even an empty one. With a noise level, see rule 7.
@@ -55,6 +49,8 @@
   choice or concurrent node has just one child or a skip that adds nothing. A loop that has lost its
   way back becomes its body, a loop of nothing but skips becomes a skip, and a silent loop straight
   around another is dropped.
+- Withdrawing an activity that every accepted trace has is refused, with a failure that names it.
+- Activities that only ever came with a withdrawn one go with it.
 - Withdrawing an activity that the model doesn't list is refused, even if an earlier withdrawal took
   it out.
 - Activities that were put together count as one branch for the others. So what always comes between

@@ -172,6 +172,9 @@ This has limits:
 - Nor do they settle it for a branch that's in every round of two loops, which stays beside both. If
   ways back only split a round between them, the loop gets the one with the most events in the
   different traces, or none if they tie.
+- Rounds are only kept whole where there's a concurrent split to start from. Without one, an inner
+  loop's way back may be taken for the outer loop's, as it is for the runs of
+  `loop(concurrent(loop(a, b), loop(c, d)), redo)`, and then a round may lack a branch.
 - The miner can't try every set of branches. Of those that are in all the rounds, it tries them all,
   all but one, and those that each make a loop with the way back's own branch. If there are five or
   more, a small log can hide a loop of just a few of them.
@@ -179,11 +182,29 @@ This has limits:
 The model often allows runs that nobody recorded. To the miner, a trace that was seen once counts as
 much as any other.
 
-A million noisy events of 30 activities take about 0.3 s to mine and as long to replay. Both slow
-down as the tree gets deeper: 2.5 million of 600 activities take about 8 s and 4 s. bench/main.stet
-has these logs. Mining takes the square of the number of activities if each adds a level to the tree:
-three shuffles of 1,000 activities take 2 s, and of 2,000 take 7 s. Discovering with a noise level and
-summing up the log take up to about three times as long as mining and replaying it.
+## How long it takes
+bench/main.stet has these logs.
+
+| Log | Mining | Replay |
+|-|-|-|
+| A million noisy events of 30 activities | 0.3 s | 0.4 s |
+| 2.5 million noisy events of 600 activities | 10 s | 4 s |
+| 20 sessions of 1,000 events over 2,000 pages, of which a few are popular | 1 s | 0.5 s |
+| 20 such sessions of 2,000 events over 5,000 pages | 3 s | 4 s |
+| 50 runs of 2,000 parallel jobs | 3 s | 0.1 s |
+| Three shuffles of 1,000 activities | 0.1 s | under 0.01 s |
+
+Replay costs the same in `accepts`, `check`, `summarize` and a `Run`. Discovering with a noise level
+and summing up the log take up to about four times as long as mining and replaying it.
+
+Some logs and models are still slow:
+- Mining takes the square of the number of activities if each adds a level to the tree, or is run
+  beside the rest in its turn. 5,000 nested loops take 4 s.
+- An event takes longer to check the deeper its activity is: about 0.2 ms in those 5,000 loops.
+- A run keeps each reading of the events so far that it can't tell another one includes. Those pile
+  up where loops with silent ways back lie around many concurrent branches that may each stop
+  halfway. With 100 such branches inside three loops, an event takes 1.4 ms. No bound is known for
+  every model.
 
 ## What's proved
 - The model from `discover` replays every trace that it was given, including empty ones.
@@ -221,9 +242,7 @@ Where the proofs stop:
   return too.
 - `discover`, `discover_usual`, `withdraw`, `summarize` and `tree()` aren't proved never to panic.
   What's proved of their results holds whenever they return one.
-- They set no limit on time, memory or stack. A run keeps every reading of the events so far, and
-  that can be far larger than the tree. Checking 20,000 events of 1,800 activities has taken over a
-  minute (REVIEWS.md).
+- They set no limit on time, memory or stack.
 - The search for a choice, a sequence, concurrent branches or a loop isn't proved. What it proposes
   is checked on every call, by proved code. A split that would put an activity in two parts, lose
   one or make no progress is dropped, and the miner goes on to the next kind.
@@ -234,11 +253,13 @@ Where the proofs stop:
   made `discover` panic. Built as JavaScript, 800 worked and 1,600 panicked.
 - That the tree is a good one. Random trees of up to 16 activities, with skips and loops, are
   rediscovered from their runs, and so are loops of one or two stages beside other branches, under
-  random names. That leaves out shapes that may come back looser, such as concurrent branches that
-  are skipped together. Splits are compared with their textbook definitions on up to nine
-  activities, and the fallbacks are tried on examples.
-- That an activity is in the branch that the traces show. That's compared with a plain reading of
-  the rules above, on up to nine activities.
+  random names, and loops around concurrent work. That leaves out shapes that may come back looser,
+  such as concurrent branches that are skipped together. Splits are compared with their textbook
+  definitions on up to nine activities, and the fallbacks are tried on examples.
+- That an activity is in the branch or the round that the traces show, and that no fallback takes it
+  out. That's compared with a plain reading of the rules above, on up to nine activities.
+- That setting many activities apart at once gives what one at a time would, on up to 63 activities,
+  and costs a few readings of the log for each (test/mining_speed.stet).
 - That a noise level gives just the model that `discover` gives for the traces that are left, and the
   same one when the log is shuffled or repeated as a whole.
 - That a noise level finds the usual process. From 5,000 hospital stays with 100 slips, the model at
@@ -257,5 +278,6 @@ Where the proofs stop:
   tree, on models of up to 30 activities.
 - That mining a deep tree takes little memory (test/memory.stet).
 - That an event takes about as long to check on a wide model as on a narrow one (test/speed.stet).
+- That long sessions take at most five times as long to check as to mine (test/replay_speed.stet).
 - That a run's state stays small. On 100 models mined from noisy logs, it's within ten times the size
-  of the model. A search for worse ones reached 41 times, and no bound is known for every model.
+  of the model. On 12 from long sessions, the part that a step works on is within twice that size.
