@@ -24,7 +24,6 @@ pub fn includes(whole: Process, part: Process) -> Bool {
   decreases (whole.node_count() + part.node_count(), 1)
 
   proof optional_allows_empty(whole)
-  proof optional_allows_empty(part)
   (whole.is_optional() or not part.is_optional()) and covers(whole, part)
 }
 
@@ -54,7 +53,6 @@ pub fn covers(whole: Process, part: Process) -> Bool {
         and own.operator is :sequence | :concurrent
         and left.spans(own.left)
         and right.spans(own.right) {
-      proof operands_include(own.operator, left, right, own.left, own.right)
       return includes(right, own.right) and includes(left, own.left)
     }
   }

@@ -28,7 +28,6 @@ proof fn other_is_skipped(operator: Operator, left: Process, right: Process) {
   claim if left.is_optional() { has_all_runs_of(join(operator, left, right), right) }
 
   optional_allows_empty(left)
-  optional_allows_empty(right)
   skip_adds_nothing(operator, left)
   skip_adds_nothing(operator, right)
   operands_include(operator, left, right, left, :skip)

@@ -156,7 +156,6 @@ proof fn turn_adds_nothing(body: Process, rest: Process) {
     join(:sequence, rest, later).allows(trace) == join(:sequence, :skip, later).allows(trace)
   } by {
     optional_allows_empty(rest)
-    skip_adds_nothing(:sequence, later)
     skip_adds_nothing(:sequence, join(:loop, body, :skip))
     prove every at in 1..=trace.size {
       if body.allows(trace[..at]) and later.allows(trace[at..]) { later.allows(trace) }
