@@ -48,6 +48,11 @@ test "a branch that some round lacks stays beside the loop" {
   }
 }
 
+test "one round with no test is enough to leave it unsettled" {
+  expect shape(releases(3) + [events("build test ship redo build ship")])
+    == "concurrent(loop(sequence(build, ship), redo), loop(test, skip))"
+}
+
 test "a branch that only some rounds have stays beside the loop of the others" {
   for model in some_namings(
     reworked(every_mix([["build ship"], ["test"], ["lint", ""]]), "redo", 2)
