@@ -144,7 +144,8 @@ test "an activity that nothing needs still runs beside the rest" {
   }
 }
 
-// Pack or ship always comes after pay. NOTES.md has this as an open question.
+// Pack or ship always comes after pay. Only a loop could keep to that, and it would let a job be
+// dropped or done twice.
 test "activities that every trace has once aren't put in a loop to keep a branch whole" {
   for model in every_naming(log_of(["pay pack ship", "pack pay ship", "ship pay pack"])) {
     expect "{model.tree()}" == "concurrent(pack, pay, ship)"
