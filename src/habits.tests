@@ -1,7 +1,6 @@
-fn said(trace: Str) -> List<Text> {
-  activities: List<Text> = trace.words().map(word => copy word)
-  shown_by(activities).map(habit => "{habit}")
-}
+import ../tests/words { events }
+
+fn said(trace: Str) -> List<Text> { shown_by(events(trace)).map(habit => "{habit}") }
 
 test "an empty trace has one step" {
   expect said("") == ["the step from the beginning to the end"]

@@ -1,7 +1,7 @@
 // Activities that can't be a concurrent branch by themselves go where the traces show that they
 // belong. Each word is an event.
 
-import ./words { Traces, events, every_mix, every_naming, shape, verdict }
+import ./words { Traces, events, every_mix, every_naming, log_of, model_of, shape, verdict }
 
 const reviews: List<Text> = ["review", "review treat review"]
 const samples: List<Text> = ["sample", "sample redo sample"]
@@ -13,7 +13,7 @@ test "a loop survives beside another activity, whatever that's named" {
   traces = every_mix([reviews, ["bill"]])
   expect traces.size == 6
   expect shape(traces) == "concurrent(bill, loop(review, treat))"
-  expect verdict(traces, "treat bill review")
+  expect verdict(model_of(traces), "treat bill review")
     == `deviates at position 0, which allows ["bill", "review"]`
   expect shape(every_mix([reviews, ["xray"]])) == "concurrent(loop(review, treat), xray)"
 }
@@ -22,7 +22,8 @@ test "two loops side by side each keep their own way back" {
   traces = every_mix([reviews, samples])
   expect traces.size == 30
   expect shape(traces) == "concurrent(loop(review, treat), loop(sample, redo))"
-  expect verdict(traces, "review sample treat") == `is unfinished, and could end with ["review"]`
+  expect verdict(model_of(traces), "review sample treat")
+    == `is unfinished, and could end with ["review"]`
 }
 
 test "a choice of ways back stays in its loop" {
@@ -43,7 +44,8 @@ test "two repeating pairs that overlap each keep their order" {
   expect traces.size == 106
   expect shape(traces)
     == "concurrent(loop(sequence(open, close), skip), loop(sequence(lock, unlock), skip))"
-  expect verdict(traces, "lock close") == `deviates at position 1, which allows ["open", "unlock"]`
+  expect verdict(model_of(traces), "lock close")
+    == `deviates at position 1, which allows ["open", "unlock"]`
 }
 
 test "the traces say which end goes with which beginning, and not the names" {
@@ -109,8 +111,6 @@ test "an activity goes with a branch that took in another by itself, whatever th
     expect model.verdict("edit ask preview") == `is unfinished, and could end with ["save"]`
   }
 }
-
-fn log_of(traces: [Text]) -> Traces { traces.map(words => events(words)) }
 
 test "what ends traces isn't run beside the branch that has always begun before it" {
   for model in every_naming(log_of(["ask reply", "ask reply ask"])) {

@@ -3,12 +3,7 @@
 import discovery { BadNoiseLevel, Finding, Habit, Step, Summary, Usual, discover, discover_usual }
 import random
 
-fn itself(activity: Text) -> Text { activity }
-
-// Each line is a number of copies, and a trace.
-fn log_of(lines: [(Int, Str)]) -> List<List<Text>> {
-  lines.flat_map(((copies, line)) => List.filled(copies, line.words().map(word => copy word)))
-}
+import ./words { Traces, itself, log_with_copies }
 
 fn step(take from: Text?, take to: Text?) -> Habit<Text> { :step(Step { from, to }) }
 
@@ -19,8 +14,8 @@ fn has_score_1_for(usual: Usual<Text>, position: Int, habits: [Habit<Text>]) -> 
   trace.score == 1 and trace.habits.size == habits.size and Set.of(trace.habits) == Set.of(habits)
 }
 
-fn two_slips() -> List<List<Text>> {
-  log_of([
+fn two_slips() -> Traces {
+  log_with_copies([
     (18, "register triage treat discharge"),
     (1, "register treat triage discharge"),
     (1, "register triage"),
@@ -47,7 +42,7 @@ test "traces with equal scores all stay if they can't all go" {
 }
 
 test "a trace whose steps are all common is set aside for what it lacks" {
-  log = log_of([
+  log = log_with_copies([
     (10, "bloods results xray"),
     (10, "bloods xray results"),
     (10, "xray bloods results"),
@@ -61,7 +56,7 @@ test "a trace whose steps are all common is set aside for what it lacks" {
 }
 
 test "the model may accept a trace that was set aside" {
-  log = log_of([
+  log = log_with_copies([
     (12, "review"),
     (6, "review treat review"),
     (1, "review treat review treat review"),
@@ -82,7 +77,14 @@ test "the model may accept a trace that was set aside" {
 }
 
 test "it stops at the first score that would go over the level" {
-  log = log_of([(10, "get"), (3, "put"), (2, "list"), (2, "move"), (2, "stat"), (1, "ping")])
+  log = log_with_copies([
+    (10, "get"),
+    (3, "put"),
+    (2, "list"),
+    (2, "move"),
+    (2, "stat"),
+    (1, "ping"),
+  ])
   (level, first_to_go, tree) = each(
     (20, 19, "choice(get, list, move, put, stat)"),
     (35, 13, "choice(get, put)"),
@@ -100,21 +102,21 @@ test "it stops at the first score that would go over the level" {
 }
 
 test "an empty trace can be set aside" {
-  usual = discover_usual(log_of([(1, ""), (9, "hello quit")]), itself, 10)
+  usual = discover_usual(log_with_copies([(1, ""), (9, "hello quit")]), itself, 10)
   expect "{usual.model.tree()}" == "sequence(hello, quit)"
   expect positions(usual) == [0]
   expect has_score_1_for(usual, 0, [:absent("hello"), :absent("quit"), step(none, none)])
 }
 
 test "a log with no traces gives skip, with nothing set aside" {
-  usual = discover_usual(log_of([]), itself, each(0, 10, 99))
+  usual = discover_usual(log_with_copies([]), itself, each(0, 10, 99))
   expect usual.model.tree() == :skip and usual.set_aside.is_empty()
-  expect usual.model.summarize(log_of([]), itself)
+  expect usual.model.summarize(log_with_copies([]), itself)
     == Summary<Text> { fitting: 0, unfinished: 0, deviating: 0, findings: [] }
 }
 
 test "a level outside 0 to 99 is refused" {
-  log = each(log_of([]), log_of([(1, ""), (9, "hello quit")]))
+  log = each(log_with_copies([]), log_with_copies([(1, ""), (9, "hello quit")]))
   level = each(100, -1, Int.max_value(), Int.min_value())
   _ = discover_usual(log, itself, level) catch e {
     expect e == BadNoiseLevel { level }
@@ -126,7 +128,7 @@ test "a level outside 0 to 99 is refused" {
 }
 
 test "a slip with only common habits stays in" {
-  log = log_of([
+  log = log_with_copies([
     (10, "ct bloods"),
     (10, "bloods ct"),
     (10, "xray bloods"),

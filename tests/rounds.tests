@@ -85,9 +85,8 @@ test "a way back that splits a round belongs to an inner loop" {
 }
 
 test "of two ways back that only split a round between them, the commoner is the outer one" {
-  retries = in_words(reworked(every_mix([["build ship"], ["test"]]), "retry", 2))
   traces = releases(3)
-    + retries.map(words => events(words))
+    + reworked(every_mix([["build ship"], ["test"]]), "retry", 2)
     + [events("test build ship redo build ship retry test build ship")]
   for model in some_namings(traces) {
     expect "{model.tree()}"

@@ -4,19 +4,14 @@ import discovery { Finding, Step, Summary, discover }
 import random
 
 import ./samples
-
-fn itself<Label: Copy>(activity: Label) -> Label { activity }
-
-fn log_of(lines: [Str]) -> List<List<Text>> {
-  lines.map(line => line.words().map(word => copy word))
-}
+import ./words { Traces, itself, log_of, model_of }
 
 fn finding(take from: Text?, take to: Text?, take positions: List<Int>) -> Finding<Text> {
   Finding { step: Step { from, to }, positions }
 }
 
 fn eight_stays() -> Summary<Text> {
-  model = discover(log_of(["register triage treat discharge"]), itself)
+  model = model_of(log_of(["register triage treat discharge"]))
   stays = log_of([
     "register triage treat discharge",
     "register triage treat discharge bill",
@@ -58,19 +53,19 @@ test "a summary prints with one finding on each line" {
 }
 
 test "a log with no traces has three zeros and no findings" {
-  summary = discover(log_of([]), itself).summarize(log_of([]), itself)
+  summary = model_of(log_of([])).summarize(log_of([]), itself)
   expect summary == Summary<Text> { fitting: 0, unfinished: 0, deviating: 0, findings: [] }
   expect "{summary}" == "0 fitting, 0 unfinished, 0 deviating"
 }
 
 test "activities that the model never saw are told apart" {
-  summary = discover(log_of(["a"]), itself).summarize(log_of(["a x", "a y", "a y z"]), itself)
+  summary = model_of(log_of(["a"])).summarize(log_of(["a x", "a y", "a y z"]), itself)
   expect summary.findings == [finding("a", "y", [1, 2]), finding("a", "x", [0])]
 }
 
 test "a label can't pass for the end, or break a finding's line" {
-  log: List<List<Text>> = [["the end"], ["two\nlines"], []]
-  expect "{discover(log_of(["a"]), itself).summarize(log, itself)}" == """
+  log: Traces = [["the end"], ["two\nlines"], []]
+  expect "{model_of(log_of(["a"])).summarize(log, itself)}" == """
     0 fitting, 1 unfinished, 2 deviating
     1 trace went from the beginning to "the end", at position 0
     1 trace went from the beginning to "two\\nlines", at position 1

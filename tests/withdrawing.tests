@@ -1,21 +1,11 @@
 // Withdraws activities from a hospital's model, and from a few small ones.
 
-import discovery { CannotWithdraw, Deviation, Finding, Model, Step, Summary, Verdict, discover }
+import discovery { CannotWithdraw, Finding, Model, Step, Summary }
 
-fn itself(activity: Text) -> Text { activity }
-
-fn trace_of(line: Str) -> List<Text> { line.words().map(word => copy word) }
-
-fn model_of(lines: [Str]) -> Model<Text> { discover(lines.map(trace_of), itself) }
-
-fn verdict(model: Model<Text>, line: Str) -> Verdict<Text> { model.check(trace_of(line), itself) }
-
-fn deviates(at: Size, expected: Str) -> Verdict<Text> {
-  :deviates(Deviation { at, expected: trace_of(expected) })
-}
+import ./words { Traces, events, itself, log_of, model_of, model_of_letters, verdict }
 
 fn hospital() -> Model<Text> {
-  var stays = List<List<Text>>()
+  var stays: Traces = []
   for scan in ["ct", "xray", ""] {
     for tests in ["{scan} bloods results", "bloods {scan} results", "bloods results {scan}"] {
       for care in ["review", "review treat review"] {
@@ -25,13 +15,13 @@ fn hospital() -> Model<Text> {
           "discharge",
           "discharge bill",
         ] {
-          stays.push(trace_of("register triage {tests} {care} {ending}"))
+          stays.push(events("register triage {tests} {care} {ending}"))
         }
       }
     }
   }
 
-  discover(stays, itself)
+  model_of(stays)
 }
 
 // The hospital's tree as it prints, with any of these parts changed.
@@ -51,8 +41,8 @@ test "a withdrawn alternative deviates, and the old model stays as it was" {
   expect model.activities() == before.activities().filter(activity => activity != "ct")
 
   stay = "register triage bloods ct results review discharge"
-  expect verdict(model, stay) == deviates(3, "results xray")
-  expect verdict(before, stay) == :fits
+  expect verdict(model, stay) == `deviates at position 3, which allows ["results", "xray"]`
+  expect verdict(before, stay) == "fits"
   expect "{before.tree()}" == hospital_tree()
 }
 
@@ -60,30 +50,30 @@ test "a branch with nothing left to do goes, whichever activity is withdrawn fir
   (first, second) = each(("ct", "xray"), ("xray", "ct"))
   model = hospital().withdraw(first).withdraw(second)
   expect "{model.tree()}" == hospital_tree(tests: "bloods, results")
-  expect verdict(model, "register triage bloods results review discharge") == :fits
+  expect verdict(model, "register triage bloods results review discharge") == "fits"
 }
 
 test "a loop that has lost its way back becomes its body" {
   model = hospital().withdraw("treat")
   expect "{model.tree()}" == hospital_tree(care: "review")
   expect verdict(model, "register triage bloods results review treat review discharge")
-    == deviates(5, "admit discharge")
+    == `deviates at position 5, which allows ["admit", "discharge"]`
 }
 
 test "a choice with one alternative left becomes that alternative" {
   model = hospital().withdraw("discharge")
   expect "{model.tree()}" == hospital_tree(ending: "admit, ward, release")
   expect verdict(model, "register triage bloods results review")
-    == :unfinished(trace_of("admit ward release"))
+    == `is unfinished, and could end with ["admit", "ward", "release"]`
 }
 
 test "a summary finds a withdrawn activity" {
-  model = model_of(["hello get quit", "hello put quit", "hello list quit"]).withdraw("put")
+  model = model_of(log_of(["hello get quit", "hello put quit", "hello list quit"])).withdraw("put")
   expect "{model.tree()}" == "sequence(hello, choice(get, list), quit)"
-  expect model.activities() == trace_of("get hello list quit")
+  expect model.activities() == events("get hello list quit")
 
-  log: List<Str> = ["hello put quit", "hello get quit", "hello", "hello put", "put"]
-  expect model.summarize(log.map(trace_of), itself) == Summary<Text> {
+  log = log_of(["hello put quit", "hello get quit", "hello", "hello put", "put"])
+  expect model.summarize(log, itself) == Summary<Text> {
     fitting: 1,
     unfinished: 1,
     deviating: 3,
@@ -96,10 +86,10 @@ test "a summary finds a withdrawn activity" {
 }
 
 test "withdrawing the last activity leaves a model that does nothing" {
-  model = model_of(["ping", ""]).withdraw("ping")
+  model = model_of(log_of(["ping", ""])).withdraw("ping")
   expect model.tree() == :skip and model.activities().is_empty()
-  expect verdict(model, "") == :fits
-  expect verdict(model, "ping") == deviates(0, "")
+  expect verdict(model, "") == "fits"
+  expect verdict(model, "ping") == "deviates at position 0, which allows []"
 }
 
 test "an activity that the model doesn't have is refused" {
@@ -112,45 +102,45 @@ test "an activity that every accepted trace has is refused" {
   expect hospital().withdraw("results") fails :required("results")
   expect hospital().withdraw("review") fails :required("review")
   expect hospital().withdraw("discharge").withdraw("ward") fails :required("ward")
-  expect model_of(["ping"]).withdraw("ping") fails :required("ping")
+  expect model_of(log_of(["ping"])).withdraw("ping") fails :required("ping")
 }
 
 test "activities that only came with the withdrawn one go too, so no run gets stuck" {
   model = hospital().withdraw("ward")
   expect "{model.tree()}" == hospital_tree(ending: "discharge")
   expect model.activities()
-    == trace_of("bill bloods ct discharge register results review treat triage xray")
+    == events("bill bloods ct discharge register results review treat triage xray")
   expect model.withdraw("admit") fails :unknown("admit")
 
   var run = model.start()
-  for activity in trace_of("register triage bloods results review") { expect run.step(activity) }
-  expect run.next_activities() == trace_of("discharge treat")
+  for activity in events("register triage bloods results review") { expect run.step(activity) }
+  expect run.next_activities() == events("discharge treat")
   expect not run.step("admit")
-  expect run.completion() == trace_of("discharge")
+  expect run.completion() == events("discharge")
 }
 
 // The tree of a log of words, each of whose letters is an event, without some of those letters.
-fn shape(words: Str, withdrawn: Str) -> Text {
-  var model = discover(words.split(' ').map(word => word.char_list()), letter => letter)
+fn tree_without(words: Str, withdrawn: Str) -> Text {
+  var model = model_of_letters(words)
   for letter in withdrawn.chars { model = model.withdraw(letter) }
   "{model.tree()}"
 }
 
 test "a choice keeps one skip at most, and none if another alternative can be empty" {
   log = "a b ab c d cd"
-  expect shape(log, "")
+  expect tree_without(log, "")
     == "choice(sequence(choice(a, skip), choice(b, skip)), sequence(choice(c, skip), choice(d, skip)))"
-  expect shape(log, "a") == "choice(b, sequence(choice(c, skip), choice(d, skip)))"
-  expect shape(log, "ab") == "sequence(choice(c, skip), choice(d, skip))"
-  expect shape(log, "ac") == "choice(b, d, skip)"
-  expect shape(log, "abcd") == "skip"
-  expect shape("a b ab c", "a") == "choice(b, c, skip)"
+  expect tree_without(log, "a") == "choice(b, sequence(choice(c, skip), choice(d, skip)))"
+  expect tree_without(log, "ab") == "sequence(choice(c, skip), choice(d, skip))"
+  expect tree_without(log, "ac") == "choice(b, d, skip)"
+  expect tree_without(log, "abcd") == "skip"
+  expect tree_without("a b ab c", "a") == "choice(b, c, skip)"
 }
 
 test "a loop goes with its body, and keeps a way back that can still be taken" {
-  expect shape("a aba c", "a") == "c"
-  expect shape("a aba aca", "b") == "loop(a, c)"
-  expect shape("a abca", "c") == "a"
+  expect tree_without("a aba c", "a") == "c"
+  expect tree_without("a aba aca", "b") == "loop(a, c)"
+  expect tree_without("a abca", "c") == "a"
 }
 
 test "a refusal prints with the activity's name" {

@@ -7,15 +7,27 @@ pub type Traces = List<List<Text>>
 
 pub fn events(words: Str) -> List<Text> { words.words().map(word => copy word) }
 
-fn itself(activity: Text) -> Text { activity }
+pub fn log_of(lines: [Str]) -> Traces { lines.map(events) }
 
-fn model_of(traces: Traces) -> Model<Text> { discover(traces, itself) }
+// Each line is a number of copies, and a trace.
+pub fn log_with_copies(lines: [(Int, Str)]) -> Traces {
+  lines.flat_map(((copies, line)) => List.filled(copies, events(line)))
+}
 
+pub fn itself<Label: Copy>(activity: Label) -> Label { activity }
+
+pub fn model_of(traces: Traces) -> Model<Text> { discover(traces, itself) }
+
+// A shorter way to write a small log: each word is a trace, and each of its letters is an event.
+pub fn model_of_letters(words: Str) -> Model<Char> {
+  discover(words.split(' ').map(word => word.char_list()), itself)
+}
+
+// The tree that a log gives, as it prints.
 pub fn shape(traces: Traces) -> Text { "{model_of(traces).tree()}" }
 
-pub fn verdict(traces: Traces, words: Str) -> Text {
-  "{model_of(traces).check(events(words), itself)}"
-}
+// What a model makes of a trace, as it prints.
+pub fn verdict(model: Model<Text>, words: Str) -> Text { "{model.check(events(words), itself)}" }
 
 // Every interleaving of one trace from each group.
 pub fn every_mix(groups: [List<Text>]) -> Traces {
