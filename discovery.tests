@@ -57,6 +57,19 @@ test "a check says why a trace doesn't fit" {
   expect model.check(['a', 'b'], letter) == :deviates(Deviation { at: 1, expected: [] })
 }
 
+test "labels that are pairs come in their own order, and not as they print" {
+  open = (10, "open")
+  put = (2, "put")
+  get = (2, "get")
+  traces: List<List<(Int, Text)>> = [[open, put], [open, get]]
+  model = discover(traces, label => copy label)
+  expect model.activities() == [get, put, open]
+
+  wrong: List<(Int, Text)> = [open, (10, "get")]
+  expect model.check(wrong, label => copy label)
+    == :deviates(Deviation { at: 1, expected: [get, put] })
+}
+
 test "a refused step leaves a run as it was, and a copy goes on by itself" {
   var run = model_from(["a"]).start()
   earlier = run

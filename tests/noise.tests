@@ -76,6 +76,14 @@ test "the model may accept a trace that was set aside" {
   }
 }
 
+test "a trace can be set aside for having an activity only once" {
+  log = log_with_copies([(9, "sign sign"), (1, "sign")])
+  usual = discover_usual(log, itself, 10)
+  expect "{usual.model.tree()}" == "loop(sign, skip)"
+  expect usual.set_aside.map(trace => "{trace}") == ["trace 9 has score 1, for sign once"]
+  expect usual.model.accepts(log[9], itself)
+}
+
 test "it stops at the first score that would go over the level" {
   log = log_with_copies([
     (10, "get"),

@@ -1,8 +1,11 @@
 // A loop around concurrent work keeps its rounds whole. Each word is an event.
 
+import discovery { discover_usual }
 import random
 
-import ./words { Traces, events, every_mix, every_naming, shape, some_namings }
+import ./words {
+  Traces, events, every_mix, every_naming, itself, model_of, shape, some_namings, verdict,
+}
 
 // Every trace of one to `most` rounds, with a way back between them.
 fn reworked(rounds: Traces, way_back: Str, most: Int) -> Traces {
@@ -27,6 +30,37 @@ test "a round of rework can't skip its test" {
       == `is unfinished, and could end with ["test"]`
     expect model.verdict("test test build ship") == `deviates at position 1, which allows ["build"]`
   }
+}
+
+test "a case that's followed through the rework can't redo a round that isn't over" {
+  var run = model_of(releases(3)).start()
+  taken = events("test build redo ship redo build").map(activity => run.step(activity))
+  expect taken == [true, true, false, true, true, true]
+  expect run.next_activities() == events("ship test") and not run.can_finish()
+  expect run.completion() == events("ship test")
+}
+
+test "the rework can do without its way back, but not without its test" {
+  expect model_of(releases(3)).withdraw("test") fails :required("test")
+
+  model = model_of(releases(3)).withdraw("redo")
+  expect "{model.tree()}" == "concurrent(sequence(build, ship), test)"
+  expect verdict(model, "build ship test redo build ship test")
+    == "deviates at position 3, which allows []"
+}
+
+test "a trace that stops on the way back is set aside, and is then unfinished" {
+  log = releases(3) + [events("build test ship redo")]
+  expect discover_usual(log, itself, 2).set_aside.is_empty()
+
+  usual = discover_usual(log, itself, 3)
+  expect "{usual.model.tree()}" == rework
+  expect usual.set_aside.map(trace => "{trace}")
+    == ["trace 39 has score 1, for the step from redo to the end"]
+  expect "{usual.model.summarize(log, itself)}" == """
+    39 fitting, 1 unfinished, 0 deviating
+    1 trace went from redo to the end, at position 39
+    """
 }
 
 test "another branch stays beside the rework, inside a sequence" {
@@ -92,6 +126,15 @@ test "of two ways back that only split a round between them, the commoner is the
     expect "{model.tree()}"
       == "loop(concurrent(loop(sequence(build, ship), retry), loop(test, skip)), redo)"
   }
+}
+
+test "if those two ways back tie, neither is the outer one" {
+  traces = releases(2)
+    + reworked(releases(1), "retry", 2).filter(trace => trace.has("retry"))
+    + [events("test build ship redo build ship retry test build ship")]
+  expect traces.size == 22
+  expect shape(traces)
+    == "concurrent(loop(sequence(build, ship), choice(redo, retry)), loop(test, skip))"
 }
 
 // Enough interleavings of two logs of one size to show that they overlap freely.

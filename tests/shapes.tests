@@ -80,6 +80,11 @@ test "an activity that every trace has once is kept out of the permissive loop" 
     == "concurrent(loop(choice(a, b, c, d, e, f, g, h), skip), x)"
 }
 
+test "of the activities that are set apart, the first to go is the last child" {
+  expect letter_tree("abcdefghij dhaeibfjcg ejdichbgaf")
+    == "concurrent(sequence(d, concurrent(h, i, g, f)), j, e, c, b, a)"
+}
+
 test "a silent loop isn't put straight around another" {
   expect letter_tree(tangle + " aebf") == "loop(choice(a, b, c, d, e, f, g, h), skip)"
 }

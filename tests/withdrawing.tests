@@ -149,3 +149,14 @@ test "a refusal prints with the activity's name" {
   expect "{CannotWithdraw<Text>.required("sign in")}"
     == `can't withdraw "sign in", since every trace that the model accepts has it`
 }
+
+test "a label that isn't a plain word is quoted, in the tree and in a refusal" {
+  model = model_of(log_of(["café x-ray ward_2"]))
+  expect "{model.tree()}" == `sequence("café", "x-ray", ward_2)`
+  _ = model.withdraw("café") catch refusal {
+    expect "{refusal}" == `can't withdraw "café", since every trace that the model accepts has it`
+    return
+  }
+
+  panic("it was withdrawn")
+}
