@@ -277,7 +277,7 @@ Where the proofs stop:
 - That labels other than Text work. With Ints, verdicts are compared with two plain readings of the
   tree, on models of up to 30 activities.
 - That mining a deep tree takes little memory (test/memory.stet).
-- That an event takes about as long to check on a wide model as on a narrow one (test/speed.stet).
+- That an event takes about as long to check on a wide model as on a narrow one (test/width_speed.stet).
 - That long sessions take at most five times as long to check as to mine (test/replay_speed.stet).
 - That a run's state stays small. On 100 models mined from noisy logs, it's within ten times the size
   of the model. On 12 from long sessions, the part that a step works on is within twice that size.

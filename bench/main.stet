@@ -4,6 +4,8 @@
 import discovery { discover, discover_usual }
 import random { Rng }
 
+import ../test/support/workloads { parallel_jobs, sessions }
+
 type Log = List<List<Int>>
 
 fn itself(activity: Int) -> Int { activity }
@@ -70,23 +72,6 @@ fn shuffles(traces: Int, activities: Int) -> Log {
   })
 }
 
-// In each run, the jobs finish in the order of their number plus a random delay.
-fn parallel_jobs(runs: Int, jobs: Int, max_delay: Int) -> Log {
-  var rng = random.new(1)
-  List.filled_by(runs, _ => {
-    times = List.filled_by(jobs, job => F64(job) + F64(max_delay) * rng.float())
-    List.filled_by(jobs, itself).sorted_by(job => times[job])
-  })
-}
-
-// Some pages are popular, and most are rare.
-fn sessions(count: Int, events: Int, pages: Int) -> Log {
-  var rng = random.new(1)
-  List.filled_by(count, _ => {
-    List.filled_by(events, _ => F64(pages).pow(rng.float()).to_int_clamped(1, pages))
-  })
-}
-
 // Each even activity is in a loop with the next one, and all the loops run side by side. Half of
 // them have it as their way back, and half as their second stage.
 fn loops_side_by_side(traces: Int, loops: Int) -> Log {
@@ -142,7 +127,7 @@ fn main() {
   time("a sequence of 100,000", [List.filled_by(100_000, itself)])
   time("every prefix of 500", List.filled_by(500, size => List.filled_by(size, itself)))
   time("shuffles of 1,000", shuffles(3, 1000))
-  time("2,000 parallel jobs", parallel_jobs(50, 2000, 100))
-  time("sessions over 2,000 pages", sessions(20, 1000, 2000))
-  time("sessions over 5,000 pages", sessions(20, 2000, 5000))
+  time("2,000 parallel jobs", parallel_jobs(50, 2000, 100, random.new(1)))
+  time("sessions over 2,000 pages", sessions(20, 1000, 2000, random.new(1)))
+  time("sessions over 5,000 pages", sessions(20, 2000, 5000, random.new(1)))
 }

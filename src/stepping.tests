@@ -1,5 +1,6 @@
 import random
 
+import ../test/support/workloads
 import ../tests/samples
 import ./mined { Mined }
 import ./miner
@@ -81,10 +82,7 @@ test "a run's readings don't pile up in the nested loops of long sessions" {
   for seed in 0..12 {
     var rng = random.new(u64(seed))
     pages = 100 + rng.below(400)
-    log = List.filled_by(10, _ => {
-      List.filled_by(200, _ => F64(pages).pow(rng.float()).to_int_clamped(1, pages))
-    })
-
+    log = workloads.sessions(10, 200, pages, rng)
     mined = Mined.of(log)
     for trace in log {
       var rest = mined.process

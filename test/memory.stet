@@ -2,16 +2,12 @@
 // were mined, memory would grow with the depth, and each of these would pass the limit.
 
 import discovery { discover }
-import unix { Process }
+
+import ./support/usage { peak_memory }
 
 const max_growth = 40_000_000  // In bytes.
 
 fn itself(activity: Int) -> Int { activity }
-
-fn peak_memory() -> Int {
-  :ok(_, _, bytes) = Process.resource_usage() else panic("the peak memory can't be read")
-  bytes
-}
 
 fn stays_small(name: Str, log: [List<Int>]) -> Bool {
   before = peak_memory()

@@ -3,26 +3,14 @@
 
 import discovery { discover }
 import random
-import unix { Process }
+
+import ./support/usage { cpu_micros }
+import ./support/workloads { parallel_jobs }
 
 const jobs = 500
 const max_readings_per_job = 5
 
 fn itself(job: Int) -> Int { job }
-
-// In each run, the jobs finish in the order of their number plus a random delay.
-fn runs_of_jobs(runs: Size, max_delay: Int) -> List<List<Int>> {
-  var rng = random.new(1)
-  List.filled_by(runs, _ => {
-    times = List.filled_by(jobs, job => F64(job) + F64(max_delay) * rng.float())
-    List.filled_by(jobs, itself).sorted_by(job => times[job])
-  })
-}
-
-fn cpu_micros() -> Int {
-  :ok(user, system, _) = Process.resource_usage() else panic("the CPU time can't be read")
-  user + system
-}
 
 fn step_count(log: [List<Int>]) -> Int {
   var steps = Set<(Int, Int)>()
@@ -59,10 +47,11 @@ fn is_mined_quickly(name: Str, log: [List<Int>]) -> Bool {
 
 // The delays go from those that swap only close neighbors to those that shuffle all the jobs.
 fn main() -> u8 {
-  var is_fine = is_mined_quickly("a heartbeat", with_heartbeat(runs_of_jobs(50, 100)))
+  heartbeat = with_heartbeat(parallel_jobs(50, jobs, max_delay: 100, rng: random.new(1)))
+  var is_fine = is_mined_quickly("a heartbeat", heartbeat)
   for runs in [20, 50] {
     for max_delay in [10, 30, 100, 1_000_000] {
-      log = runs_of_jobs(runs, max_delay)
+      log = parallel_jobs(runs, jobs, max_delay, random.new(1))
       if not is_mined_quickly("{runs} runs with delays to {max_delay}", log) { is_fine = false }
     }
   }

@@ -4,17 +4,18 @@
 
 import discovery { discover, discover_usual }
 import random
-import unix { Process }
+
+import ./support/usage { cpu_micros }
 
 const max_slowdown = 5
 const width = 5000
 
-type Shape = few_variants | all_unique | wide_choice | wide_noise | one_wide_trace | cut_short
+type LogKind = few_variants | all_unique | wide_choice | wide_noise | one_wide_trace | cut_short
 
-fn log_of(shape: Shape) -> List<List<Int>> {
+fn LogKind.log(self) -> List<List<Int>> {
   var rng = random.new(1)
   all = List.filled_by(width, own => own)
-  match shape {
+  match self {
     :few_variants => List.filled_by(200_000, _ => [rng.below(1 + rng.below(20)), -1])
     :all_unique => List.filled_by(10_000, _ => List.filled_by(20, at => 3 * at + rng.below(3)))
     :wide_choice => List.filled_by(50_000, _ => [-1, rng.below(1 + rng.below(width)), -2])
@@ -27,11 +28,6 @@ fn log_of(shape: Shape) -> List<List<Int>> {
 }
 
 fn itself(activity: Text) -> Text { activity }
-
-fn cpu_micros() -> Int {
-  :ok(user, system, _) = Process.resource_usage() else panic("the CPU time can't be read")
-  user + system
-}
 
 fn plain_micros(log: [List<Text>]) -> Int {
   start = cpu_micros()
@@ -50,8 +46,8 @@ fn micros_at(level: Int, log: [List<Text>]) -> Int {
 
 fn main() -> u8 {
   var is_fine = true
-  for shape in Shape.all {
-    log: List<List<Text>> = log_of(shape).map(trace => trace.map(number => "activity {number}"))
+  for kind in LogKind.all {
+    log: List<List<Text>> = kind.log().map(trace => trace.map(number => "activity {number}"))
     for level in [0, 5, 99] {
       // The two take turns, so that a busy spell of the machine slows both of them.
       var plain = 0, with_level = 0
@@ -60,7 +56,7 @@ fn main() -> u8 {
         with_level += micros_at(level, log)
       }
 
-      Console.print("{shape}: {with_level / 3000} ms at level {level}, against {plain / 3000} ms")
+      Console.print("{kind}: {with_level / 3000} ms at level {level}, against {plain / 3000} ms")
       if with_level > max_slowdown * plain { is_fine = false }
     }
   }

@@ -2,13 +2,14 @@
 // that model did.
 
 import discovery { discover }
-import unix { Process }
 
-type Shape = wide_choice | long_sequence | nested_loops
+import ./support/usage { cpu_micros }
+
+type LogKind = wide_choice | long_sequence | nested_loops
 
 // Activity 0 is in the deepest leaf, or as deep as any, and some trace doesn't have it.
-fn log_of(shape: Shape) -> List<List<Int>> {
-  match shape {
+fn LogKind.log(self) -> List<List<Int>> {
+  match self {
     :wide_choice => List.filled_by(100_000, own => [own])
     :long_sequence => [List.filled_by(100_000, itself), List.filled_by(99_999, at => at + 1)]
     :nested_loops => [List.filled_by(4001, at => (at - 2000).abs())]
@@ -17,21 +18,16 @@ fn log_of(shape: Shape) -> List<List<Int>> {
 
 fn itself(activity: Int) -> Int { activity }
 
-fn cpu_micros() -> Int {
-  :ok(user, system, _) = Process.resource_usage() else panic("the CPU time can't be read")
-  user + system
-}
-
 fn main() -> u8 {
   var is_fine = true
-  for shape in Shape.all {
-    log = log_of(shape)
+  for kind in LogKind.all {
+    log = kind.log()
     start = cpu_micros()
     before = discover(log, itself)
     mined = cpu_micros()
     model = before.withdraw(0)
     (mining, withdrawing) = (mined - start, cpu_micros() - mined)
-    Console.print("{shape}: {withdrawing / 1000} ms to withdraw, and {mining / 1000} ms to mine")
+    Console.print("{kind}: {withdrawing / 1000} ms to withdraw, and {mining / 1000} ms to mine")
 
     if model.activities() != before.activities()[1..] { panic("the wrong activities are left") }
     for trace in log {

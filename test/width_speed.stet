@@ -3,7 +3,8 @@
 
 import discovery { discover }
 import random
-import unix { Process }
+
+import ./support/usage { cpu_micros }
 
 const narrow = 100
 const wide = 6400
@@ -14,11 +15,11 @@ const max_slowdown = 16
 
 const min_events = 50_000
 
-type Shape = choice | sequence | optional_stages | concurrent | loop | noise
+type LogKind = choice | sequence | optional_stages | concurrent | loop | noise
 
-fn log_of(shape: Shape, width: Size) -> List<List<Int>> {
+fn LogKind.log(self, width: Size) -> List<List<Int>> {
   all = List.filled_by(width, itself)
-  match shape {
+  match self {
     :choice => all.map(own => [own])
     :sequence => [all]
     :optional_stages => all.map(own => [own]) + [all]
@@ -33,11 +34,6 @@ fn log_of(shape: Shape, width: Size) -> List<List<Int>> {
 }
 
 fn itself(activity: Int) -> Int { activity }
-
-fn cpu_micros() -> Int {
-  :ok(user, system, _) = Process.resource_usage() else panic("the CPU time can't be read")
-  user + system
-}
 
 fn nanos_per_event(log: [List<Int>]) -> Int {
   model = discover(log, itself)
@@ -55,9 +51,9 @@ fn nanos_per_event(log: [List<Int>]) -> Int {
 
 fn main() -> u8 {
   var is_fine = true
-  for shape in Shape.all {
-    (few, many) = (nanos_per_event(log_of(shape, narrow)), nanos_per_event(log_of(shape, wide)))
-    Console.print("{shape}: an event takes {few} ns among {narrow}, and {many} ns among {wide}")
+  for kind in LogKind.all {
+    (few, many) = (nanos_per_event(kind.log(narrow)), nanos_per_event(kind.log(wide)))
+    Console.print("{kind}: an event takes {few} ns among {narrow}, and {many} ns among {wide}")
     if many > max_slowdown * few { is_fine = false }
   }
 
