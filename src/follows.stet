@@ -3,12 +3,15 @@
 
 import graph { Graph }
 
-import ./logs { Log, has_step, is_step, occurs }
+import ./logs { Activity, Log, has_step, is_step, occurs }
 
-// A node is a position in `activities`, which are in order.
+// A position in one graph's `activities`. The same activity may be another node in another graph.
+pub type Node = Int
+
+// The activities are in order. `is_start` and `is_end` have an item for each node.
 pub data Follows {
-  activities: List<Int>,
-  edges: Set<(Int, Int)>,
+  activities: List<Activity>,
+  edges: Set<(Node, Node)>,
   is_start: List<Bool>,
   is_end: List<Bool>,
 }
@@ -140,22 +143,33 @@ fn edges_of(steps: Set<(Int, Int)>, activities: [Int]) -> Set<(Int, Int)> {
   Set.of(steps.map(((from, to)) => (nodes[from], nodes[to])))
 }
 
-pub fn Follows.nodes(self) -> List<Int> {
+pub fn Follows.nodes(self) -> List<Node> {
   claim every node: Int { result.has(node) == (0 <= node < @activities.size) }
 
   List.filled_by(@activities.size, node => node)
 }
 
-pub fn Follows.starts(self) -> List<Int> {
+pub fn Follows.starts(self) -> List<Node> {
   claim every node in 0..@activities.size { result.has(node) == (@is_start.get(node) == true) }
 
   @nodes().filter(node => @is_start[node])
 }
 
-pub fn Follows.ends(self) -> List<Int> {
+pub fn Follows.ends(self) -> List<Node> {
   claim every node in 0..@activities.size { result.has(node) == (@is_end.get(node) == true) }
 
   @nodes().filter(node => @is_end[node])
+}
+
+// How many edges lead from an end back to a start.
+pub fn Follows.restart_count(self) -> Int {
+  @edges.count(((from, to)) => @is_end[from] and @is_start[to])
+}
+
+// Every end leads back to every start, which is as sure a mark of a loop as any cut's.
+pub fn Follows.always_restarts(self) -> Bool {
+  restarts = @restart_count()
+  restarts > 0 and restarts == @ends().size * @starts().size
 }
 
 pub fn Follows.graph(self) -> Graph {
@@ -163,34 +177,10 @@ pub fn Follows.graph(self) -> Graph {
     else panic("a log has over 2^30 pairs of activities, which is more than a graph can hold")
 }
 
-pub fn Follows.activities_at(self, nodes: [Int]) -> List<Int> {
+pub fn Follows.activities_at(self, nodes: [Node]) -> List<Activity> {
   nodes.map(node => @activities[node])
 }
 
-pub fn Follows.node_of(self, activity: Int) -> Int {
+pub fn Follows.node_of(self, activity: Activity) -> Node {
   @activities.partition_point(other => other < activity)
-}
-
-// Takes an activity out of the graph, and out of its traces, which each have it once.
-pub fn Follows.remove_single(edit self, node: Int, edit traces: [List<Int>]) {
-  gone = @activities.remove(node)
-  _ = @is_start.remove(node)
-  _ = @is_end.remove(node)
-  var edges = Set<(Int, Int)>()
-  edges.reserve(@edges.size)
-  for (from, to) in @edges {
-    if from != node and to != node { edges.add((from - Int(from > node), to - Int(to > node))) }
-  }
-
-  @edges = edges
-  for edit trace in traces {
-    at = trace.find(gone) else panic("a trace lacks the activity")
-    _ = trace.remove(at)
-    match (trace.get(at - 1), trace.get(at)) {
-      (some(from), some(to)) => _ = @edges.add((@node_of(from), @node_of(to)))
-      (none, some(first)) => @is_start[@node_of(first)] = true
-      (some(last), none) => @is_end[@node_of(last)] = true
-      (none, none) => {}
-    }
-  }
 }

@@ -5,8 +5,11 @@ part proofs/logs, proofs/sides
 
 import ./process { Operator, Process, interleaves, join, loop_allows }
 
+// The miner knows an activity by its number, which is the same in every part of a log.
+pub type Activity = Int
+
 // How often a trace was seen makes no difference to the model, so a log has each one once.
-pub type Log = Set<List<Int>>
+pub type Log = Set<List<Activity>>
 
 pub data Halves { left: Log = Set(), right: Log = Set() }
 
