@@ -1,15 +1,15 @@
 // Looks in a log and its directly-follows graph for the mark of an operator.
 
 import ./concurrent_cut
-import ./follows { Follows }
-import ./logs { Log, has_step, may_cross, occurs }
+import ./follows { Follows, Group }
+import ./logs { Activity, Log, has_step, may_cross, occurs }
 import ./loop_cut
 import ./process { Operator }
 import ./rework
 import ./sequence_cut
 
 // An operator, and the activities of each of its operands.
-pub data Cut { operator: Operator, parts: List<List<Int>> } where parts.size >= 2
+pub data Cut { operator: Operator, parts: List<List<Activity>> } where parts.size >= 2
 
 // Whether each of the log's activities is in one part, and splitting its traces keeps it there.
 pub spec fn fits(log: Log, operator: Operator, parts: [List<Int>]) -> Bool {
@@ -48,7 +48,7 @@ fn overlapping_cut(log: Log, follows: Follows) -> Cut? {
 }
 
 // Makes a cut of some groups of nodes, if they fit. So what proposes them needs no proof.
-pub fn cut_of(follows: Follows, operator: Operator, groups: [List<Int>]) -> Cut? {
+pub fn cut_of(follows: Follows, operator: Operator, groups: [Group]) -> Cut? {
   claim every log: Log {
     if follows.describes(log) and result is some(cut) { fits(log, cut.operator, cut.parts) }
   }
@@ -64,7 +64,7 @@ pub fn cut_of(follows: Follows, operator: Operator, groups: [List<Int>]) -> Cut?
 }
 
 // The group that each node is in, or none unless each is in just one.
-fn places(node_count: Size, groups: [List<Int>]) -> List<Int>? {
+fn places(node_count: Size, groups: [Group]) -> List<Int>? {
   claim if result is some(group_of) {
     group_of.size == node_count
       and (every node, at in group_of { 0 <= at < groups.size and groups[at].has(node) })
@@ -84,6 +84,6 @@ fn places(node_count: Size, groups: [List<Int>]) -> List<Int>? {
 }
 
 // No edge joins two alternatives of a choice.
-fn alternatives(follows: Follows) -> List<List<Int>> {
+fn alternatives(follows: Follows) -> List<Group> {
   follows.graph().connected_components().to_lists()
 }

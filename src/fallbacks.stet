@@ -2,7 +2,7 @@
 // each one sets an activity apart or shortens a trace, so that mining comes to an end.
 
 import ./cuts { Cut }
-import ./follows { Follows, Node }
+import ./follows { Follows, Group, Node }
 import ./logs { Activity, Log, has_step }
 import ./strays { Census, stray_node }
 import ./tangle { tangled_strays }
@@ -63,7 +63,7 @@ fn beside_the_rest(follows: Follows, in_turn: [Node]) -> Cut? {
   }
 
   is_stray = Set.of(in_turn)
-  var groups: List<List<Node>> = [follows.nodes().filter(node => not is_stray.has(node))]
+  var groups: List<Group> = [follows.nodes().filter(node => not is_stray.has(node))]
   for stray in reverse in_turn { groups.push([stray]) }
   cuts.cut_of(follows, :concurrent, groups)
 }

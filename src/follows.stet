@@ -8,6 +8,10 @@ import ./logs { Activity, Log, has_step, is_step, occurs }
 // A position in one graph's `activities`. The same activity may be another node in another graph.
 pub type Node = Int
 
+// Nodes that stay together, such as a stage or a branch, and a position in a list of those.
+pub type Group = List<Node>
+pub type GroupIndex = Int
+
 // The activities are in order. `is_start` and `is_end` have an item for each node.
 pub data Follows {
   activities: List<Activity>,
@@ -161,6 +165,17 @@ pub fn Follows.ends(self) -> List<Node> {
   @nodes().filter(node => @is_end[node])
 }
 
+// Whether the node neither begins nor ends any trace.
+pub fn Follows.is_inner(self, node: Node) -> Bool { not @is_start[node] and not @is_end[node] }
+
+pub fn Follows.can_begin(self, group: [Node]) -> Bool { group.any(node => @is_start[node]) }
+
+pub fn Follows.can_end(self, group: [Node]) -> Bool { group.any(node => @is_end[node]) }
+
+pub fn Follows.can_begin_and_end(self, group: [Node]) -> Bool {
+  @can_begin(group) and @can_end(group)
+}
+
 // How many edges lead from an end back to a start.
 pub fn Follows.restart_count(self) -> Int {
   @edges.count(((from, to)) => @is_end[from] and @is_start[to])
@@ -183,4 +198,24 @@ pub fn Follows.activities_at(self, nodes: [Node]) -> List<Activity> {
 
 pub fn Follows.node_of(self, activity: Activity) -> Node {
   @activities.partition_point(other => other < activity)
+}
+
+// The group that each node is in. The groups have to cover them all.
+pub fn Follows.group_of_each_node(self, groups: [Group]) -> List<GroupIndex> {
+  var group_of = List.filled(@activities.size, 0)
+  for at, group in groups {
+    for node in group { group_of[node] = at }
+  }
+
+  group_of
+}
+
+// The group that each activity is in, for those that are in one.
+pub fn Follows.group_of_each_activity(self, groups: [Group]) -> Map<Activity, GroupIndex> {
+  var group_of = Map<Activity, GroupIndex>()
+  for at, group in groups {
+    for node in group { group_of[@activities[node]] = at }
+  }
+
+  group_of
 }

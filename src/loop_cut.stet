@@ -2,16 +2,16 @@
 
 import graph { UnionFind }
 
-import ./follows { Follows }
+import ./follows { Follows, Group, Node }
 
 // A loop's body has all the starts and ends. The other nodes form islands, and an island is a way
 // back if it's only entered from every end at once, and only left for every start at once.
-pub fn ways_back(follows: Follows) -> List<List<Int>> {
+pub fn ways_back(follows: Follows) -> List<Group> {
   nodes = follows.nodes()
-  is_inner = nodes.map(node => not follows.is_start[node] and not follows.is_end[node])
+  is_inner = nodes.map(node => follows.is_inner(node))
 
   var islands = UnionFind.new()
-  var entered_from = nodes.map(_ => List<Int>()), left_for = nodes.map(_ => List<Int>())
+  var entered_from = nodes.map(_ => List<Node>()), left_for = nodes.map(_ => List<Node>())
   for (from, to) in follows.edges {
     match (is_inner[from], is_inner[to]) {
       (true, true) => _ = islands.union(from, to)
@@ -32,10 +32,10 @@ pub fn ways_back(follows: Follows) -> List<List<Int>> {
   nodes.filter(node => not in_body.has(island[node])).group_by(node => island[node]).values()
 }
 
-fn is_none_or_all(nodes: [Int], all: [Int]) -> Bool { nodes.is_empty() or nodes.sorted() == all }
+fn is_none_or_all(nodes: [Node], all: [Node]) -> Bool { nodes.is_empty() or nodes.sorted() == all }
 
 // The nodes of a loop's body, which are all the others, and then those of its way back.
-pub fn parts(follows: Follows, way_back: [Int]) -> List<List<Int>> {
+pub fn parts(follows: Follows, way_back: [Node]) -> List<Group> {
   is_back = Set.of(way_back)
   [follows.nodes().filter(node => not is_back.has(node)), copy way_back]
 }

@@ -2,7 +2,6 @@
 // can both begin and end a round overlaps with the way back too, so the graph makes it a branch of
 // its own. Only the traces show that every round has it.
 
-import ./concurrent_cut { positions }
 import ./follows { Follows }
 import ./logs { Log }
 import ./loop_cut
@@ -42,7 +41,7 @@ pub fn regrouped(log: Log, follows: Follows, branches: [List<Int>]) -> (Operator
 // be in its loop, so most logs need only this one reading. A way back neither begins nor ends a
 // trace, and comes next in its branch after something that does end one.
 fn likely_partners(log: Log, follows: Follows, branches: [List<Int>]) -> Map<Int, Set<Int>> {
-  is_inner = follows.nodes().map(node => not follows.is_start[node] and not follows.is_end[node])
+  is_inner = follows.nodes().map(node => follows.is_inner(node))
   if branches.size < 2 or not is_inner.has(true) { return Map() }
   var places = Map<Int, (Int, Int)>()
   for branch, nodes in branches {
@@ -128,7 +127,7 @@ fn rework_of(
 ) -> Rework? {
   if partners.is_empty() { return none }
   members = ([owner] + partners).sorted()
-  branch_of = positions(follows, members.map(at => copy branches[at]))
+  branch_of = follows.group_of_each_activity(members.map(at => copy branches[at]))
   own_log = logs.projected(log, activity => branch_of.has(activity))
   own = Follows.of(own_log)
   islands = loop_cut.ways_back(own).map(nodes => own.activities_at(nodes))

@@ -1,10 +1,10 @@
 // Finds the stages of a sequence: every activity of a stage leads to every activity of the later
 // ones, and none leads back.
 
-import ./follows { Follows }
+import ./follows { Follows, Group, GroupIndex }
 
 // Returns the nodes of each stage in turn. There's only one stage if the log isn't a sequence.
-pub fn stages(follows: Follows) -> List<List<Int>> {
+pub fn stages(follows: Follows) -> List<Group> {
   // The library numbers the components from last to first.
   components = follows.graph().strongly_connected_components().to_lists().reversed()
   finest = merged(components, divides(components.size, edges_between(follows, components)))
@@ -12,8 +12,8 @@ pub fn stages(follows: Follows) -> List<List<Int>> {
 }
 
 // Joins each group to the one before it, unless there's a division just before it.
-fn merged(groups: [List<Int>], is_divided: [Bool]) -> List<List<Int>> {
-  var joined = List<List<Int>>()
+fn merged(groups: [Group], is_divided: [Bool]) -> List<Group> {
+  var joined = List<Group>()
   for at, group in groups {
     if at == 0 or is_divided[at] { joined.push([]) }
     joined[joined.size - 1].extend(group)
@@ -22,18 +22,9 @@ fn merged(groups: [List<Int>], is_divided: [Bool]) -> List<List<Int>> {
   joined
 }
 
-fn positions(follows: Follows, groups: [List<Int>]) -> List<Int> {
-  var position = List.filled(follows.activities.size, 0)
-  for at, group in groups {
-    for node in group { position[node] = at }
-  }
-
-  position
-}
-
-// The different edges from one group to another, as pairs of positions in `groups`.
-fn edges_between(follows: Follows, groups: [List<Int>]) -> List<(Int, Int)> {
-  position = positions(follows, groups)
+// The different edges from one group to another.
+fn edges_between(follows: Follows, groups: [Group]) -> List<(GroupIndex, GroupIndex)> {
+  position = follows.group_of_each_node(groups)
   edges = Set.of(follows.edges.map(((from, to)) => (position[from], position[to])))
   edges.keys().filter(((from, to)) => from != to)
 }
@@ -71,9 +62,9 @@ fn coverage(count: Size, spans: [(Int, Int)]) -> List<Int> {
 
 // Where to divide the stages so that those which are skipped together stay together. The traces
 // "a" and "abc" then give an optional "bc", and not an optional "b" and an optional "c".
-fn divides_skips(follows: Follows, stages: [List<Int>]) -> List<Bool> {
+fn divides_skips(follows: Follows, stages: [Group]) -> List<Bool> {
   count = stages.size
-  position = positions(follows, stages)
+  position = follows.group_of_each_node(stages)
   jumps = edges_between(follows, stages)
     + follows.starts().map(node => (-1, position[node]))
     + follows.ends().map(node => (position[node], Int(count)))

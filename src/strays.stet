@@ -1,10 +1,10 @@
 // Finds an activity to run beside all the others. In a small log, one that can happen at any time
 // hasn't been seen next to each of them, so it hides their structure and leaves no cut of its own.
 
-import ./concurrent_cut { Placement }
 import ./cuts
 import ./follows { Follows, Node }
 import ./logs { Activity, Log }
+import ./placement { Placement }
 
 // Trying an activity means reading the whole log again, so only the likeliest few are tried. The
 // model replays the log either way.

@@ -3,9 +3,9 @@
 import random { Rng }
 
 import ../tests/samples
-import ./concurrent_cut { Placement }
 import ./cuts
 import ./logs
+import ./placement { Placement }
 import ./strays { stray_node }
 
 // No job has this number.
