@@ -5,6 +5,9 @@ import ./follows { Follows, Group, Node }
 import ./logs { Log }
 import ./placement { Placement, interleaved_groups }
 
+// A position in a list of branches.
+pub type BranchIndex = Int
+
 // Returns the nodes of each branch. There's only one branch if the log has no concurrent split.
 pub fn branches(log: Log, follows: Follows) -> List<Group> {
   groups = interleaved_groups(follows)

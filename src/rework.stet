@@ -5,6 +5,7 @@
 import ./follows { Follows }
 import ./logs { Log }
 import ./loop_cut
+import ./partners { likely_partners }
 import ./process { Operator }
 
 // The positions of a loop's branches, in order, and the activities of its way back.
@@ -35,67 +36,6 @@ pub fn regrouped(log: Log, follows: Follows, branches: [List<Int>]) -> (Operator
   var merged = Map<Int, List<Int>>()
   for at, branch in branches { merged.get_or_insert(leader[at], []).extend(branch) }
   (:concurrent, merged.values())
-}
-
-// For each branch that may hold a way back, the others that are in all of its rounds. No other can
-// be in its loop, so most logs need only this one reading. A way back neither begins nor ends a
-// trace, and comes next in its branch after something that does end one.
-fn likely_partners(log: Log, follows: Follows, branches: [List<Int>]) -> Map<Int, Set<Int>> {
-  is_inner = follows.nodes().map(node => follows.is_inner(node))
-  if branches.size < 2 or not is_inner.has(true) { return Map() }
-  var places = Map<Int, (Int, Int)>()
-  for branch, nodes in branches {
-    for node in nodes { places[follows.activities[node]] = (branch, node) }
-  }
-
-  // Events are counted through the whole log, so these needn't be cleared for each trace.
-  var now = 0, node_seen = is_inner.map(_ => -1), branch_seen = branches.map(_ => -1)
-  var latest = branches.map(nodes => nodes[0]), traces_with = branches.map(_ => List<Int>())
-  var closes_branch = is_inner.map(_ => false)
-  var in_every_round = Map<Int, List<Int>>()
-  for trace in log {
-    start = now
-    var begun = List<Int>(), entered = List<Int>()
-    for activity in trace {
-      (branch, node) = places[activity]
-      if branch_seen[branch] < start {
-        begun.push(branch)
-      } else if is_inner[node] and follows.is_end[latest[branch]] {
-        round_start = max(node_seen[node], start)
-        in_every_round
-          .get_or_insert_by(node, () => List.filled_by(branches.size, at => at))
-          .retain(other => other != branch and branch_seen[other] >= round_start)
-        entered.push(node)
-      }
-
-      (node_seen[node], branch_seen[branch]) = (now, now)
-      latest[branch] = node
-      now += 1
-    }
-
-    for branch in begun {
-      traces_with[branch].push(start)
-      closes_branch[latest[branch]] = true
-    }
-
-    for node in entered {
-      in_every_round[node].retain(other => branch_seen[other] > node_seen[node])
-    }
-  }
-
-  // Each activity of a partner comes just before the way back, so it has to be able to end a round.
-  may_join = branches.map(nodes => nodes.all(node => closes_branch[node]))
-  var partners = Map<Int, Set<Int>>()
-  for node, others in in_every_round {
-    (owner, _) = places[follows.activities[node]]
-    for other in others {
-      if may_join[other] and traces_with[other] == traces_with[owner] {
-        partners.get_or_insert(owner, Set()).add(other)
-      }
-    }
-  }
-
-  partners
 }
 
 // The loop of a branch with all of its partners, or with all but one, or else with those that each
