@@ -2,40 +2,50 @@
 // can both begin and end a round overlaps with the way back too, so the graph makes it a branch of
 // its own. Only the traces show that every round has it.
 
-import ./follows { Follows }
-import ./logs { Log }
+import ./concurrent_cut { BranchIndex }
+import ./follows { Follows, Group }
+import ./logs { Activity, Log }
 import ./loop_cut
 import ./partners { likely_partners }
 import ./process { Operator }
 
-// The positions of a loop's branches, in order, and the activities of its way back.
-data Rework { members: List<Int>, way_back: Set<Int> }
+// A loop's branches, in order, and its way back.
+data Rework { members: List<BranchIndex>, way_back: Set<Activity> }
 
 // Returns the parts of a loop if all the branches make one. Otherwise they stay concurrent, and any
 // that make a loop become one branch, which is split again when it's mined.
-pub fn regrouped(log: Log, follows: Follows, branches: [List<Int>]) -> (Operator, List<List<Int>>) {
-  var loops = Set<List<Int>>()
+pub fn regrouped(log: Log, follows: Follows, branches: [Group]) -> (Operator, List<Group>) {
+  var loops = Set<List<BranchIndex>>()
   for owner, partners in likely_partners(log, follows, branches) {
     rework = widest_rework(log, follows, branches, owner, partners.keys()) else continue
-    if rework.members.size == branches.size {
-      way_back = follows.nodes().filter(node => rework.way_back.has(follows.activities[node]))
-      return (:loop, loop_cut.parts(follows, way_back))
-    }
-
+    if rework.members.size == branches.size { return (:loop, rework.parts(follows)) }
     loops.add(rework.members)
   }
 
-  // A branch that's in every round of two loops stays beside both, so that no name decides.
-  var claims = branches.map(_ => 0), leader = List.filled_by(branches.size, at => at)
-  for at in loops.keys().join([]) { claims[at] += 1 }
+  (:concurrent, merged(branches, without_shared(loops.keys())))
+}
+
+fn Rework.parts(self, follows: Follows) -> List<Group> {
+  loop_cut.parts(follows, follows.nodes().filter(node => @way_back.has(follows.activities[node])))
+}
+
+// A branch that's in every round of two loops stays beside both, so that no name decides.
+fn without_shared(loops: [List<BranchIndex>]) -> List<List<BranchIndex>> {
+  var loop_count = Map<BranchIndex, Int>()
+  for branch in loops.join([]) { loop_count.increment(branch) }
+  loops.map(members => members.filter(branch => loop_count[branch] == 1))
+}
+
+// Makes one branch of each loop's members, in the place of the first.
+fn merged(branches: [Group], loops: [List<BranchIndex>]) -> List<Group> {
+  var leader = List.filled_by(branches.size, branch => branch)
   for members in loops {
-    own = members.filter(at => claims[at] == 1)
-    for at in own { leader[at] = own[0] }
+    for branch in members { leader[branch] = members[0] }
   }
 
-  var merged = Map<Int, List<Int>>()
-  for at, branch in branches { merged.get_or_insert(leader[at], []).extend(branch) }
-  (:concurrent, merged.values())
+  var by_leader = Map<BranchIndex, Group>()
+  for branch, nodes in branches { by_leader.get_or_insert(leader[branch], []).extend(nodes) }
+  by_leader.values()
 }
 
 // The loop of a branch with all of its partners, or with all but one, or else with those that each
@@ -43,9 +53,9 @@ pub fn regrouped(log: Log, follows: Follows, branches: [List<Int>]) -> (Operator
 fn widest_rework(
   log: Log,
   follows: Follows,
-  branches: [List<Int>],
-  owner: Int,
-  partners: [Int],
+  branches: [Group],
+  owner: BranchIndex,
+  partners: [BranchIndex],
 ) -> Rework? {
   if rework_of(log, follows, branches, owner, partners) is some(rework) { return rework }
   all_but_one = partners.filter_map(gone => {
@@ -61,52 +71,69 @@ fn widest_rework(
 fn rework_of(
   log: Log,
   follows: Follows,
-  branches: [List<Int>],
-  owner: Int,
-  partners: [Int],
+  branches: [Group],
+  owner: BranchIndex,
+  partners: [BranchIndex],
 ) -> Rework? {
   if partners.is_empty() { return none }
   members = ([owner] + partners).sorted()
-  branch_of = follows.group_of_each_activity(members.map(at => copy branches[at]))
-  own_log = logs.projected(log, activity => branch_of.has(activity))
-  own = Follows.of(own_log)
-  islands = loop_cut.ways_back(own).map(nodes => own.activities_at(nodes))
+  trial = Trial.of(log, follows, members.map(branch => copy branches[branch]))
 
   // A way back that splits a round is left to an inner loop. If the others only split one between
   // them, the commonest is the outer loop's.
-  whole = keeping_rounds_whole(own_log, branch_of, members.size, islands)
-  most = try whole.map(way => way.events).max()
-  for ways in [copy whole, whole.filter(way => way.events == most)] {
-    way_back = ways.flat_map(way => way.activities)
-    if ways.size == 1
-        or not keeping_rounds_whole(own_log, branch_of, members.size, [way_back]).is_empty() {
-      return Rework { members, way_back: Set.of(way_back) }
-    }
-  }
-
-  none
+  whole = trial.keeping_rounds_whole(trial.ways_back())
+  way_back = try (trial.as_one_way_back(whole) else trial.as_one_way_back(commonest(whole)))
+  Rework { members, way_back: Set.of(way_back) }
 }
 
-data WayBack { activities: List<Int>, events: Int = 0, is_whole: Bool = true }
+// The log of just the branches that are being tried as a loop. They're numbered afresh here.
+data Trial { log: Log, branch_of: Map<Activity, BranchIndex>, branch_count: Size }
+
+data WayBack { activities: List<Activity>, events: Int = 0, is_whole: Bool = true }
+
+// A position in a list of ways back.
+type WayIndex = Int
+
+fn Trial.of(log: Log, follows: Follows, branches: [Group]) -> Trial {
+  branch_of = follows.group_of_each_activity(branches)
+  own_log = logs.projected(log, activity => branch_of.has(activity))
+  Trial { log: own_log, branch_of, branch_count: branches.size }
+}
+
+// The ways back that its graph shows.
+fn Trial.ways_back(self) -> List<List<Activity>> {
+  follows = Follows.of(@log)
+  loop_cut.ways_back(follows).map(nodes => follows.activities_at(nodes))
+}
+
+// Joins ways back that each keep the rounds whole, if there are any and they do so together too.
+fn Trial.as_one_way_back(self, ways: [WayBack]) -> List<Activity>? {
+  if ways.is_empty() { return none }
+  together = ways.flat_map(way => way.activities)
+  if ways.size > 1 and @keeping_rounds_whole([together]).is_empty() { return none }
+  together
+}
+
+// Those with the most events, of which there are several if they tie.
+fn commonest(ways: [WayBack]) -> List<WayBack> {
+  most = ways.map(way => way.events).max()
+  ways.filter(way => way.events == most)
+}
 
 // Keeps the ways back that, each taken alone, have every branch in every round. A trace that has
 // none of the branches has no rounds.
-fn keeping_rounds_whole(
-  log: Log,
-  branch_of: Map<Int, Int>,
-  branch_count: Size,
-  candidates: [List<Int>],
-) -> List<WayBack> {
-  var ways = candidates.map(activities => WayBack { activities }), way_of = Map<Int, Int>()
+fn Trial.keeping_rounds_whole(self, candidates: [List<Activity>]) -> List<WayBack> {
+  var ways = candidates.map(activities => WayBack { activities })
+  var way_of = Map<Activity, WayIndex>()
   for way, activities in candidates {
     for activity in activities { way_of[activity] = way }
   }
 
-  var branch_seen = List.filled(branch_count, -1)
-  for trace in log {
+  var branch_seen = List.filled(@branch_count, -1)
+  for trace in @log {
     if trace.is_empty() { continue }
     branch_seen.fill(-1)
-    var round_start = Map<Int, Int>()
+    var round_start = Map<WayIndex, Int>()
     for now, activity in trace {
       if way_of.get(activity) is some(way) {
         start = round_start.get(way) else 0
@@ -115,7 +142,7 @@ fn keeping_rounds_whole(
         ways[way].events += 1
       }
 
-      branch_seen[branch_of[activity]] = now
+      branch_seen[@branch_of[activity]] = now
     }
 
     if branch_seen.has(-1) { return [] }
