@@ -1,12 +1,11 @@
 // The inductive miner. It splits a log, mines each part in the same way, and joins the results.
 
-part proofs/miner
-
 import ./cuts { Cut, fits }
 import ./fallbacks { Plan }
 import ./follows { Follows }
 import ./logs { Halves, Log, has_step, is_divided, occurs, replays, weight }
-import ./process { Operator, Process, join, loop_allows, optional_allows_empty }
+import ./process { Operator, Process, join }
+import ./tidy
 
 // Whether the process has each of the log's activities once, and no others.
 pub spec fn has_each_once(process: Process, log: Log) -> Bool {
@@ -23,7 +22,7 @@ pub fn mine(take log: Log) -> Process {
   decreases (weight(log), if log.has([]) { 2 } else { 1 })
 
   if log.all(trace => trace.is_empty()) { return :skip }
-  if log.swap_remove([]) { return optional(mine(log)) }
+  if log.swap_remove([]) { return tidy.optional(mine(log)) }
   if log.size == 1 and log.keys() is [[only]] { return :activity(only) }
 
   match take plan_for(log) {
@@ -34,7 +33,7 @@ pub fn mine(take log: Log) -> Process {
     :repeat(turns) => {
       prove any trace in log { logs.has_turns(trace, turns.lasts, turns.firsts) }
       Halves { left, right } = take logs.split_turns(log, take turns.lasts, take turns.firsts)
-      looped(mine(left), mine(right))
+      tidy.looped(mine(left), mine(right))
     }
   }
 }
@@ -103,35 +102,4 @@ fn Divided.halved(take self) -> (Divided, Divided) {
   prove is_divided(log, operator, on_left)
   Halves { left, right } = take logs.split(log, operator, on_left)
   (Divided { log: left, operator, parts: first }, Divided { log: right, operator, parts: second })
-}
-
-pub fn optional(take process: Process) -> Process {
-  proof optional_allows_empty(process)
-  if process.is_optional() { process } else { join(:choice, process, :skip) }
-}
-
-// A body that can already start over at once gains nothing from a silent loop around it.
-pub fn looped(body: Process, way_back: Process) -> Process {
-  claim every trace: List<Int> {
-    result.allows(trace) == join(:loop, body, way_back).allows(trace)
-  }
-
-  claim every activity: Int {
-    result.count_of(activity) == body.count_of(activity) + way_back.count_of(activity)
-  }
-
-  if way_back == :skip
-      and body is :branch(inner)
-      and inner.operator == :loop
-      and inner.right == :skip {
-    prove every trace: List<Int> {
-      if join(:loop, body, :skip).allows(trace) { body.allows(trace) }
-    } by {
-      outer_loop_adds_nothing(inner.left, trace)
-    }
-
-    return body
-  }
-
-  join(:loop, body, way_back)
 }

@@ -1,6 +1,6 @@
 // Why a silent loop around another one can be left out.
 
-part of miner
+part of tidy
 
 spec fn repeats(body: Process, trace: [Int]) -> Bool { join(:loop, body, :skip).allows(trace) }
 
