@@ -84,7 +84,7 @@ pub spec fn Alphabet.names_all(self, process: Process) -> Bool {
 }
 
 // Whether the process has each label's number once, and no other.
-pub spec fn Alphabet.is_spelled_by(self, process: Process) -> Bool {
+pub spec fn Alphabet.is_used_once_by(self, process: Process) -> Bool {
   every number: Int { process.count_of(number) == Int(0 <= number < @labels.size) }
 }
 

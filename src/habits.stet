@@ -2,8 +2,8 @@
 
 part proofs/habits
 
+import ./quoting { printed }
 import ./steps { Step, step_to }
-import ./tree { spelled }
 
 // A step that a trace takes, or that it has an activity never, once or more than once.
 pub type Habit<Label: Owned> = step(Step<Label>) | absent(Label) | once(Label) | repeated(Label)
@@ -113,9 +113,9 @@ pub Habit<Label: Owned + Shown> is Shown {
   fn text(self) -> Text {
     match self {
       :step(step) => "the step {step}"
-      :absent(label) => "never {spelled("{label}")}"
-      :once(label) => "{spelled("{label}")} once"
-      :repeated(label) => "{spelled("{label}")} more than once"
+      :absent(label) => "never {printed(label)}"
+      :once(label) => "{printed(label)} once"
+      :repeated(label) => "{printed(label)} more than once"
     }
   }
 }

@@ -13,7 +13,7 @@ pub type Mined<Label: Key + Owned> {
   pub readonly alphabet: Frozen<Alphabet<Label>>,
   pub readonly process: Process,
 }
-  claim @alphabet.is_spelled_by(@process)
+  claim @alphabet.is_used_once_by(@process)
   claim every label: Label { @activities.has(label) == @alphabet.labels.has(label) }
 
 Mined is Equal

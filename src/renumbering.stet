@@ -15,7 +15,10 @@ pub fn in_leaf_order<Label: Key + Copy + Owned>(
     result.1.labels.has(label) == process.has(alphabet.number_of(label))
   }
 
-  claim if every number: Int { process.count_of(number) <= 1 } { result.1.is_spelled_by(result.0) }
+  claim if every number: Int { process.count_of(number) <= 1 } {
+    result.1.is_used_once_by(result.0)
+  }
+
   claim every trace: List<Label> {
     result.0.allows(result.1.numbered(trace)) == process.allows(alphabet.numbered(trace))
   }

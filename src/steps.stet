@@ -1,6 +1,6 @@
 // A step from one activity directly to the next. The beginning and the end count as neighbors.
 
-import ./tree { spelled }
+import ./quoting { printed }
 
 // `from` is none for the beginning, and `to` is none for the end.
 pub data Step<Label: Owned> { from: Label?, to: Label? }
@@ -15,8 +15,8 @@ pub fn step_to<Label: Copy + Owned>(trace: [Label], at: Int) -> Step<Label> {
 // Prints as in `from triage to the end`.
 pub Step<Label: Owned + Shown> is Shown {
   fn text(self) -> Text {
-    origin = if @from is some(label) { spelled("{label}") } else { "the beginning" }
-    target = if @to is some(label) { spelled("{label}") } else { "the end" }
+    origin = if @from is some(label) { printed(label) } else { "the beginning" }
+    target = if @to is some(label) { printed(label) } else { "the end" }
     "from {origin} to {target}"
   }
 }

@@ -2,10 +2,9 @@
 
 part proofs/tree, proofs/weaving
 
-import json
-
 import ./alphabet { Alphabet }
 import ./process { Operator, Process, interleaves, join }
+import ./quoting { printed }
 
 pub type Tree<Label: Owned> =
   // Does nothing. A choice with this in it is optional.
@@ -205,17 +204,10 @@ fn Tree.add_outline<Label: Owned + Shown>(self, edit lines: List<Text>, indent: 
 fn Tree.heading<Label: Owned + Shown>(self) -> Text {
   match self {
     :skip => "skip"
-    :activity(label) => spelled("{label}")
+    :activity(label) => printed(label)
     :sequence(_) => "sequence"
     :choice(_) => "choice"
     :concurrent(_) => "concurrent"
     :loop(_, _) => "loop"
   }
-}
-
-// A label is quoted unless it's a plain word, so that it can't pass for a part of the tree.
-pub fn spelled(label: Str) -> Text {
-  is_word = not label.is_empty() and label.bytes.all(b => b.is_letter() or b.is_digit() or b == '_')
-  is_reserved = label == "skip" or Operator.from_name(label) is not none
-  if is_word and not is_reserved { label } else { json.encode(label) }
 }

@@ -25,9 +25,3 @@ test "a tree prints on one line, or as an outline" {
           skip
     """
 }
-
-test "a label can't pass for a part of the tree" {
-  expect spelled("skip") == `"skip"` and spelled("loop") == `"loop"`
-  expect spelled("") == `""` and spelled("a, b") == `"a, b"`
-  expect spelled("say \"hi\"\n") == `"say \"hi\"\n"`
-}

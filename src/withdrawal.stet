@@ -3,9 +3,9 @@
 part proofs/withdrawal
 
 import ./process { Operator, Process, interleaves, interleaving_has, join, run_has_no_other }
+import ./quoting { printed }
 import ./stepping { goes_on }
 import ./tidy
-import ./tree { spelled }
 
 // Why an activity can't be withdrawn.
 pub type CannotWithdraw<Label: Owned> =
@@ -49,9 +49,9 @@ pub fn without(process: Process, activity: Int) -> Process? {
 pub CannotWithdraw<Label: Owned + Shown> is Shown {
   fn text(self) -> Text {
     match self {
-      :unknown(label) => "can't withdraw {spelled("{label}")}, since the model doesn't have it"
+      :unknown(label) => "can't withdraw {printed(label)}, since the model doesn't have it"
       :required(label) =>
-        "can't withdraw {spelled("{label}")}, since every trace that the model accepts has it"
+        "can't withdraw {printed(label)}, since every trace that the model accepts has it"
     }
   }
 }

@@ -167,7 +167,7 @@ proof fn nothing_is_lost<Label: Key + Owned>(
     by_leaf.labels.has(label) == process.has(alphabet.number_of(label))
   }
 
-  claim if every number: Int { process.count_of(number) <= 1 } { by_leaf.is_spelled_by(renamed) }
+  claim if every number: Int { process.count_of(number) <= 1 } { by_leaf.is_used_once_by(renamed) }
   claim every trace: List<Label> {
     renamed.allows(by_leaf.numbered(trace)) == process.allows(alphabet.numbered(trace))
   }
