@@ -2,6 +2,9 @@
 // An activity is a number here. Each operator has two operands, and branches are shared, so that a
 // step of a replay only copies one path of the tree.
 
+// The most items that a list can hold, and so the longest trace that an `every` covers.
+pub const max_events = 1 << 48
+
 pub type Operator = sequence | choice | concurrent | loop
 
 pub type Process = skip | activity(Int) | branch(Frozen<Branch>)
@@ -273,12 +276,12 @@ pub proof fn skip_adds_nothing(operator: Operator, process: Process) {
     join(operator, process, :skip).allows(trace) == process.allows(trace)
       and join(operator, :skip, process).allows(trace) == process.allows(trace)
   } by {
-    woven_alone(trace)
+    woven_with_nothing(trace)
   }
 }
 
-proof fn woven_alone(trace: [Int]) {
-  claim every other: List<Int> {
+pub proof fn woven_with_nothing<T: Key + Owned>(trace: [T]) {
+  claim every other: List<T> {
     interleaves(trace, other, []) == (other == trace)
       and interleaves(trace, [], other) == (other == trace)
   }

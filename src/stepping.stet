@@ -5,8 +5,8 @@ part proofs/stepping
 
 import ./inclusion { covers, has_runs_of, includes }
 import ./process {
-  Branch, Operator, Process, interleaves, join, loop_allows, optional_allows_empty, sequence_allows,
-  skip_adds_nothing,
+  Branch, Operator, Process, interleaves, join, loop_allows, max_events, optional_allows_empty,
+  sequence_allows, skip_adds_nothing,
 }
 
 pub spec fn goes_on(rest: Process?, trace: [Int]) -> Bool {

@@ -3,7 +3,7 @@
 part proofs/tree, proofs/weaving
 
 import ./alphabet { Alphabet }
-import ./process { Operator, Process, interleaves, join }
+import ./process { Operator, Process, interleaves, join, max_events, woven_with_nothing }
 import ./quoting { printed }
 
 pub type Tree<Label: Owned> =

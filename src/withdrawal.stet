@@ -2,7 +2,9 @@
 
 part proofs/withdrawal
 
-import ./process { Operator, Process, interleaves, interleaving_has, join, run_has_no_other }
+import ./process {
+  Operator, Process, interleaves, interleaving_has, join, max_events, run_has_no_other,
+}
 import ./quoting { printed }
 import ./stepping { goes_on }
 import ./tidy

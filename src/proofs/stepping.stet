@@ -126,10 +126,10 @@ proof fn loop_begins(body: Process, way_back: Process, trace: List<Int>) {
 }
 
 pub proof fn begins_as_its_runs_do(process: Process, trace: List<Int>) {
-  claim if 0 < trace.size <= 1 << 48 and process.allows(trace) { can_begin(process, trace[0]) }
+  claim if 0 < trace.size <= max_events and process.allows(trace) { can_begin(process, trace[0]) }
   decreases process.node_count()
 
-  if 0 < trace.size <= 1 << 48 and process is :branch(branch) {
+  if 0 < trace.size <= max_events and process is :branch(branch) {
     (left, right) = (branch.left, branch.right)
     optional_allows_empty(left)
     prove every part: List<Int> {

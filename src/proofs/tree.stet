@@ -2,9 +2,6 @@
 
 part of tree
 
-// The most items that a list can hold, and so the longest trace that an `every` covers.
-const max_events = 1 << 48
-
 spec fn allow_all<Label: Key + Owned>(
   operator: Operator,
   children: [Tree<Label>],

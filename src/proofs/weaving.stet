@@ -2,10 +2,6 @@
 
 part of tree
 
-proof fn woven_with_nothing<Label: Key + Owned>(trace: [Label]) {
-  claim every first: List<Label> { interleaves(trace, first, []) == (first == trace) }
-}
-
 proof fn either_way_round<Label: Key + Owned>(trace: [Label], a: [Label], b: [Label]) {
   claim interleaves(trace, a, b) == interleaves(trace, b, a)
 }

@@ -56,7 +56,7 @@ proof fn sequence_without(
   right: Process?,
   trace: List<Int>,
 ) {
-  require trace.size <= 1 << 48
+  require trace.size <= max_events
   require is_without(first, activity, left), is_without(second, activity, right)
   claim rests_allow(:sequence, left, right, trace)
     == (join(:sequence, first, second).allows(trace) and not trace.has(activity))
@@ -93,7 +93,7 @@ proof fn loop_without(
 ) {
   spec whole = join(:loop, body, way_back)
 
-  require trace.size <= 1 << 48
+  require trace.size <= max_events
   require is_without(body, activity, left), is_without(way_back, activity, right)
 
   claim rests_allow(:loop, left, right, trace) == (whole.allows(trace) and not trace.has(activity))
