@@ -51,7 +51,7 @@ pub table may_cross(operator: Operator, is_forward: Bool) -> Bool {
 }
 
 // Whether any two processes that replay the halves are joined into one that allows the trace.
-pub spec fn Halves.cover(self, operator: Operator, trace: [Int]) -> Bool {
+pub spec fn Halves.account_for(self, operator: Operator, trace: [Int]) -> Bool {
   every left: Process {
     every right: Process {
       if replays(left, @left) and replays(right, @right) {
@@ -82,7 +82,7 @@ pub spec fn is_divided(log: Log, operator: Operator, on_left: Set<Int>) -> Bool 
 
 // Splits a log between an operator's left operand, which has the given activities, and its right.
 pub fn split(take log: Log, operator: Operator, on_left: Set<Int>) -> Halves {
-  claim every trace in old log { result.cover(operator, trace) }
+  claim every trace in old log { result.account_for(operator, trace) }
 
   // Each activity goes to its own side, and to no other.
   claim if is_divided(old log, operator, on_left) {
@@ -100,7 +100,7 @@ pub fn split(take log: Log, operator: Operator, on_left: Set<Int>) -> Halves {
   traces = log.into_list()
   var halves = Halves {}
   for at, trace in traces {
-    invariant every done in traces[..at] { halves.cover(operator, done) }
+    invariant every done in traces[..at] { halves.account_for(operator, done) }
     invariant halves.weight() <= traces[..at].sum(done => weight_of(done))
     invariant if operator is :choice | :sequence { halves.only_step_as(old log) }
     invariant if is_divided(old log, operator, on_left) {
@@ -120,14 +120,14 @@ pub fn split(take log: Log, operator: Operator, on_left: Set<Int>) -> Halves {
 
     spec earlier = halves
     halves.add(operator, trace, on_left)
-    proof still_covers(halves, earlier, operator, traces[..at])
+    proof still_account_for(halves, earlier, operator, traces[..at])
   }
 
   halves
 }
 
 fn Halves.add(edit self, operator: Operator, trace: [Int], on_left: Set<Int>) {
-  claim @cover(operator, trace) and @includes(old self)
+  claim @account_for(operator, trace) and @grew_from(old self)
   claim if keeps_to_sides(trace, operator, on_left) { @sorts(old self, trace, on_left) }
   claim if operator is :choice | :sequence { @only_adds_steps_of(old self, trace) }
   claim @weight() <= (old self).weight() + weight_of(trace)
@@ -141,7 +141,9 @@ fn Halves.add(edit self, operator: Operator, trace: [Int], on_left: Set<Int>) {
 }
 
 fn Halves.add_choice(edit self, trace: [Int], on_left: Set<Int>) {
-  claim @cover(:choice, trace) and @includes(old self) and @only_adds_steps_of(old self, trace)
+  claim @account_for(:choice, trace)
+    and @grew_from(old self)
+    and @only_adds_steps_of(old self, trace)
   claim if keeps_to_sides(trace, :choice, on_left) { @sorts(old self, trace, on_left) }
   claim @weight() <= (old self).weight() + weight_of(trace)
 
@@ -154,7 +156,9 @@ fn Halves.add_choice(edit self, trace: [Int], on_left: Set<Int>) {
 }
 
 fn Halves.add_sequence(edit self, trace: [Int], on_left: Set<Int>) {
-  claim @cover(:sequence, trace) and @includes(old self) and @only_adds_steps_of(old self, trace)
+  claim @account_for(:sequence, trace)
+    and @grew_from(old self)
+    and @only_adds_steps_of(old self, trace)
   claim if keeps_to_sides(trace, :sequence, on_left) { @sorts(old self, trace, on_left) }
   claim @weight() <= (old self).weight() + weight_of(trace)
 
@@ -165,7 +169,9 @@ fn Halves.add_sequence(edit self, trace: [Int], on_left: Set<Int>) {
 }
 
 fn Halves.add_concurrent(edit self, trace: [Int], on_left: Set<Int>) {
-  claim @cover(:concurrent, trace) and @includes(old self) and @sorts(old self, trace, on_left)
+  claim @account_for(:concurrent, trace)
+    and @grew_from(old self)
+    and @sorts(old self, trace, on_left)
   claim @weight() <= (old self).weight() + weight_of(trace)
 
   proof projections_interleave(trace, on_left)
@@ -174,12 +180,12 @@ fn Halves.add_concurrent(edit self, trace: [Int], on_left: Set<Int>) {
 }
 
 fn Halves.add_loop(edit self, trace: [Int], on_left: Set<Int>) {
-  claim @cover(:loop, trace) and @includes(old self) and @sorts(old self, trace, on_left)
+  claim @account_for(:loop, trace) and @grew_from(old self) and @sorts(old self, trace, on_left)
   claim @weight() <= (old self).weight() + weight_of(trace)
 
   var start: Size = 0
   loop {
-    invariant start <= trace.size and @includes(old self) and @cover_up_to(trace, start)
+    invariant start <= trace.size and @grew_from(old self) and @account_up_to(trace, start)
     invariant @sorts(old self, trace[..start], on_left)
     invariant @weight() <= (old self).weight() + weight_of(trace[..start])
     decreases trace.size - start
@@ -211,7 +217,7 @@ pub spec fn has_turns(trace: [Int], lasts: Set<Int>, firsts: Set<Int>) -> Bool {
 // Splits a log for a loop whose way back is silent. A new turn begins wherever one of `lasts` is
 // directly followed by one of `firsts`.
 pub fn split_turns(take log: Log, take lasts: Set<Int>, take firsts: Set<Int>) -> Halves {
-  claim every trace in old log { result.cover(:loop, trace) }
+  claim every trace in old log { result.account_for(:loop, trace) }
   claim every activity: Int {
     occurs(result.left, activity) == occurs(old log, activity)
       and not occurs(result.right, activity)
@@ -224,7 +230,7 @@ pub fn split_turns(take log: Log, take lasts: Set<Int>, take firsts: Set<Int>) -
   traces = log.into_list()
   var halves = Halves {}
   for at, trace in traces {
-    invariant every done in traces[..at] { halves.cover(:loop, done) }
+    invariant every done in traces[..at] { halves.account_for(:loop, done) }
     invariant halves.weight() + traces[..at].count(done => has_turns(done, lasts, firsts))
       <= traces[..at].sum(done => weight_of(done))
     invariant every activity: Int {
@@ -234,14 +240,14 @@ pub fn split_turns(take log: Log, take lasts: Set<Int>, take firsts: Set<Int>) -
 
     spec earlier = halves
     halves.add_turns(trace, lasts, firsts)
-    proof still_covers(halves, earlier, :loop, traces[..at])
+    proof still_account_for(halves, earlier, :loop, traces[..at])
   }
 
   halves
 }
 
 fn Halves.add_turns(edit self, trace: [Int], lasts: Set<Int>, firsts: Set<Int>) {
-  claim @cover(:loop, trace) and @includes(old self) and @puts_on_left(old self, trace)
+  claim @account_for(:loop, trace) and @grew_from(old self) and @puts_on_left(old self, trace)
   claim @weight() <= (old self).weight() + weight_of(trace) - Int(has_turns(trace, lasts, firsts))
 
   add_trace(edit @right, [])
@@ -249,9 +255,9 @@ fn Halves.add_turns(edit self, trace: [Int], lasts: Set<Int>, firsts: Set<Int>) 
   for at in 1..trace.size {
     invariant start <= at
       and start <= trace.size
-      and @includes(old self)
+      and @grew_from(old self)
       and @right.has([])
-      and @cover_up_to(trace, start)
+      and @account_up_to(trace, start)
     invariant @puts_on_left(old self, trace[..start])
     invariant @weight() <= (old self).weight() + weight_of(trace[..start])
     invariant start == 0 or start < min(at, trace.size)

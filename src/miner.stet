@@ -70,7 +70,7 @@ fn Divided.halved(take self) -> (Divided, Divided) {
   spec whole = old @log
   claim result.0.operator == old @operator and result.1.operator == old @operator
   claim every trace in whole {
-    Halves { left: result.0.log, right: result.1.log }.cover(old @operator, trace)
+    Halves { left: result.0.log, right: result.1.log }.account_for(old @operator, trace)
   }
 
   claim weight(result.0.log) < weight(whole) and weight(result.1.log) < weight(whole) by {

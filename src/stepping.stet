@@ -3,7 +3,7 @@
 
 part proofs/stepping
 
-import ./inclusion { covers, has_runs_of, includes }
+import ./inclusion { has_nonempty_runs_of, includes_all_runs, includes_nonempty_runs }
 import ./process {
   Branch, Operator, Process, interleaves, join, loop_allows, max_events, optional_allows_empty,
   sequence_allows, skip_adds_nothing,
@@ -123,8 +123,11 @@ fn between_turns(take rest: Process?) -> Process? {
       and branch.operator == :sequence
       and branch.left.is_optional()
       and repeated_body(branch.right) is some(body)
-      and covers(body, branch.left) {
+      and includes_nonempty_runs(body, branch.left) {
     proof turn_adds_nothing(body, branch.left)
+
+    // The skip keeps this a sequence, like the readings that are still in a turn, so that `merged`
+    // can fold them together. Alone, the later turns are a choice, which `union` would take apart.
     return join(:sequence, :skip, branch.right)
   }
 
@@ -158,8 +161,9 @@ spec fn is_union(both: Process, first: Process, second: Process) -> Bool {
   }
 }
 
-// An event in a loop may either go on with a turn or begin the next, and both readings are kept.
-// Without merging them, their number could double with each event.
+// An event in a loop may either go on with a turn or begin the next. This keeps the runs of both
+// readings, but drops an earlier one that the new one includes, and merges those that differ in one
+// operand. Otherwise their number could double with each event.
 // allow(deep-input): it only goes as deep as the process, whose depth follows the mined tree's.
 fn union(known: Process, more: Process) -> Process {
   claim is_union(result, known, more) and has_no_others(result, known, more)
@@ -183,7 +187,7 @@ fn merged(known: Process, more: Process) -> Process? {
   decreases (more.node_count(), 0, known.node_count())
 
   if known == more { return known }
-  if includes(more, known) { return more }
+  if includes_all_runs(more, known) { return more }
   :branch(a) = known else return none
   if a.operator == :choice {
     if merged(a.right, more) is some(right) { return join(:choice, a.left, right) }

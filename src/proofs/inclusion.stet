@@ -1,10 +1,10 @@
-// Why `covers` may go from a process to its operands.
+// Why `includes_nonempty_runs` may go from a process to its operands.
 
 part of inclusion
 
 proof fn skip_comes_first(operator: Operator, rest: Process) {
   require operator != :loop
-  claim has_runs_of(rest, join(operator, :skip, rest))
+  claim has_nonempty_runs_of(rest, join(operator, :skip, rest))
 
   if operator != :choice { skip_adds_nothing(operator, rest) }
 }

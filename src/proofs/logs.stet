@@ -2,14 +2,20 @@
 
 part of logs
 
-spec fn Halves.includes(self, earlier: Halves) -> Bool {
+// Whether each half still has every trace that it had earlier.
+spec fn Halves.grew_from(self, earlier: Halves) -> Bool {
   (every trace in earlier.left { @left.has(trace) })
     and every trace in earlier.right { @right.has(trace) }
 }
 
-proof fn still_covers(halves: Halves, earlier: Halves, operator: Operator, traces: [List<Int>]) {
-  require halves.includes(earlier), every trace in traces { earlier.cover(operator, trace) }
-  claim every trace in traces { halves.cover(operator, trace) }
+proof fn still_account_for(
+  halves: Halves,
+  earlier: Halves,
+  operator: Operator,
+  traces: [List<Int>],
+) {
+  require halves.grew_from(earlier), every trace in traces { earlier.account_for(operator, trace) }
+  claim every trace in traces { halves.account_for(operator, trace) }
 }
 
 proof fn projections_interleave(trace: [Int], on_left: Set<Int>) {
@@ -23,7 +29,7 @@ proof fn projections_interleave(trace: [Int], on_left: Set<Int>) {
 }
 
 // Whether the halves take a loop through the trace as far as a turn that begins at `start`.
-spec fn Halves.cover_up_to(self, trace: [Int], start: Int) -> Bool {
+spec fn Halves.account_up_to(self, trace: [Int], start: Int) -> Bool {
   0 <= start <= trace.size and every body: Process {
     every way_back: Process {
       if replays(body, @left)
@@ -36,14 +42,14 @@ spec fn Halves.cover_up_to(self, trace: [Int], start: Int) -> Bool {
 }
 
 proof fn next_turn(halves: Halves, trace: [Int], start: Int, end: Int, again: Int) {
-  require 0 <= start <= end <= again <= trace.size, halves.cover_up_to(trace, start)
+  require 0 <= start <= end <= again <= trace.size, halves.account_up_to(trace, start)
   require halves.left.has(trace[start..end]), halves.right.has(trace[end..again])
-  claim halves.cover_up_to(trace, again)
+  claim halves.account_up_to(trace, again)
 }
 
 proof fn last_turn(halves: Halves, trace: [Int], start: Int) {
-  require halves.cover_up_to(trace, start), halves.left.has(trace[start..])
-  claim halves.cover(:loop, trace)
+  require halves.account_up_to(trace, start), halves.left.has(trace[start..])
+  claim halves.account_for(:loop, trace)
 }
 
 pub proof fn events_have_weight(log: Log) {

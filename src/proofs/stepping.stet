@@ -150,7 +150,7 @@ pub proof fn begins_as_its_runs_do(process: Process, trace: List<Int>) {
 proof fn turn_adds_nothing(body: Process, rest: Process) {
   spec later = later_turns(join(:loop, body, :skip), :skip)
 
-  require rest.is_optional(), has_runs_of(body, rest)
+  require rest.is_optional(), has_nonempty_runs_of(body, rest)
 
   claim every trace: List<Int> {
     join(:sequence, rest, later).allows(trace) == join(:sequence, :skip, later).allows(trace)
