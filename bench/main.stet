@@ -127,7 +127,7 @@ fn main() {
   time("a sequence of 100,000", [List.filled_by(100_000, itself)])
   time("every prefix of 500", List.filled_by(500, size => List.filled_by(size, itself)))
   time("shuffles of 1,000", shuffles(3, 1000))
-  time("2,000 parallel jobs", parallel_jobs(50, 2000, 100, random.new(1)))
-  time("sessions over 2,000 pages", sessions(20, 1000, 2000, random.new(1)))
-  time("sessions over 5,000 pages", sessions(20, 2000, 5000, random.new(1)))
+  time("2,000 parallel jobs", parallel_jobs(50, 2000, 100, seed: 1))
+  time("sessions over 2,000 pages", sessions(20, 1000, 2000, seed: 1))
+  time("sessions over 5,000 pages", sessions(20, 2000, 5000, seed: 1))
 }

@@ -82,7 +82,7 @@ test "a run's readings don't pile up in the nested loops of long sessions" {
   for seed in 0..12 {
     var rng = random.new(u64(seed))
     pages = 100 + rng.below(400)
-    log = workloads.sessions(10, 200, pages, rng)
+    log = workloads.draw_sessions(10, 200, pages, edit rng)
     mined = Mined.of(log)
     for trace in log {
       var rest = mined.process

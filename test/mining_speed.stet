@@ -47,11 +47,11 @@ fn is_mined_quickly(name: Str, log: [List<Int>]) -> Bool {
 
 // The delays go from those that swap only close neighbors to those that shuffle all the jobs.
 fn main() -> u8 {
-  heartbeat = with_heartbeat(parallel_jobs(50, jobs, max_delay: 100, rng: random.new(1)))
+  heartbeat = with_heartbeat(parallel_jobs(50, jobs, max_delay: 100, seed: 1))
   var is_fine = is_mined_quickly("a heartbeat", heartbeat)
   for runs in [20, 50] {
     for max_delay in [10, 30, 100, 1_000_000] {
-      log = parallel_jobs(runs, jobs, max_delay, random.new(1))
+      log = parallel_jobs(runs, jobs, max_delay, seed: 1)
       if not is_mined_quickly("{runs} runs with delays to {max_delay}", log) { is_fine = false }
     }
   }

@@ -14,8 +14,8 @@ type Way = summarize | check | step
 fn itself(page: Int) -> Int { page }
 
 // A visitor mostly follows one of a page's three links, so many pages only come in a fixed order.
-fn walks(count: Size, events: Size, pages: Int, take rng: Rng) -> List<List<Int>> {
-  var page = 0
+fn walks(count: Size, events: Size, pages: Int, seed: u64) -> List<List<Int>> {
+  var rng = random.new(seed), page = 0
   links = List.filled_by(pages + 1, _ => List.filled_by(3, _ => any_page(pages, edit rng)))
   List.filled_by(count, _ => List.filled_by(events, _ => {
     page = if rng.below(10) == 0 { rng.below(pages) } else { links[page][rng.below(3)] }
@@ -50,12 +50,12 @@ fn is_checked_quickly(name: Str, log: [List<Int>]) -> Bool {
 }
 
 fn main() -> u8 {
-  var is_fine = is_checked_quickly("10 sessions", sessions(10, 500, 1000, random.new(3)))
+  var is_fine = is_checked_quickly("10 sessions", sessions(10, 500, 1000, 3))
   for seed in 1..=3 {
     logs = [
-      ("20 long sessions", sessions(20, 1000, 2000, random.new(u64(seed)))),
-      ("400 short sessions", sessions(400, 50, 2000, random.new(u64(seed)))),
-      ("20 walks", walks(20, 1000, 2000, random.new(u64(seed)))),
+      ("20 long sessions", sessions(20, 1000, 2000, u64(seed))),
+      ("400 short sessions", sessions(400, 50, 2000, u64(seed))),
+      ("20 walks", walks(20, 1000, 2000, u64(seed))),
     ]
 
     for (name, log) in logs {

@@ -1,6 +1,6 @@
 // Holds the choice of an activity to run beside the rest to its plain model.
 
-import random { Rng }
+import random
 
 import ../src/cuts
 import ../src/fallbacks
@@ -12,7 +12,8 @@ import ./plain_fallbacks {
 import ./plain_placement { qualifies }
 
 // Those of some small, random logs for which the miner looks for a stray activity.
-fn logs_with_no_cut(take rng: Rng) -> List<Facts> {
+fn logs_with_no_cut(seed: u64) -> List<Facts> {
+  var rng = random.new(seed)
   drawn = List.filled_by(20, _ => {
     (count, length) = (2 + rng.below(4), 2 + rng.below(12))
     facts_of(List.filled_by(1 + rng.below(5), _ => {
@@ -35,7 +36,7 @@ fn stray_in(facts: Facts) -> Int? {
 }
 
 test "a fallback takes no guest from its host, and nothing that the host relies on" (seed: u64) {
-  for facts in logs_with_no_cut(random.new(seed)) {
+  for facts in logs_with_no_cut(seed) {
     stray = stray_in(facts) else continue
     for (guest, host) in guests_and_hosts(facts) {
       expect not guest.has(stray)
@@ -45,7 +46,7 @@ test "a fallback takes no guest from its host, and nothing that the host relies 
 }
 
 test "a fallback only passes over an activity that was put together with others" (seed: u64) {
-  for facts in logs_with_no_cut(random.new(seed)) {
+  for facts in logs_with_no_cut(seed) {
     var passed_over = strays_in_turn(facts)
     if stray_in(facts) is some(stray) {
       passed_over.truncate(passed_over.find(stray) else panic("{stray} isn't one of the choices"))
