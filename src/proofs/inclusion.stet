@@ -30,6 +30,8 @@ proof fn other_is_skipped(operator: Operator, left: Process, right: Process) {
   optional_allows_empty(left)
   skip_adds_nothing(operator, left)
   skip_adds_nothing(operator, right)
+
+  // An optional operand includes a skip, on either side.
   operands_include(operator, left, right, left, :skip)
   operands_include(operator, left, right, :skip, right)
 }

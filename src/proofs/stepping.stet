@@ -157,6 +157,8 @@ proof fn turn_adds_nothing(body: Process, rest: Process) {
   } by {
     optional_allows_empty(rest)
     skip_adds_nothing(:sequence, join(:loop, body, :skip))
+
+    // What's left of the turn can be read as a whole turn of its own.
     prove every at in 1..=trace.size {
       if body.allows(trace[..at]) and later.allows(trace[at..]) { later.allows(trace) }
     } by {

@@ -270,7 +270,6 @@ proof fn branches_join<Label: Key + Owned>(
       branches_join(first[1..], second, rest, b, in_second)
     }
   } else {
-    either_way_round(trace, in_first, in_second)
     woven_with_nothing(trace)
   }
 }
