@@ -51,17 +51,19 @@ fn BranchedLog.of(log: Log, follows: Follows, branches: [Group]) -> BranchedLog 
 // For each node that may begin a way back, the other branches that are in all the rounds before and
 // after it. Such a node is inner, and comes next in its branch after something that ends a trace.
 fn BranchedLog.in_every_round(self, follows: Follows) -> Map<Node, List<BranchIndex>> {
-  var others = Map<Node, List<BranchIndex>>()
+  is_inner = follows.nodes().map(node => follows.is_inner(node))
+  var others = Map<Node, List<BranchIndex>>(), ways_back = List<Node>()
 
   // Events are counted through the whole log, so these needn't be cleared for each trace.
   var now = 0, node_seen = @branch_of.map(_ => -1), branch_seen = List.filled(@branch_count, -1)
   for trace in @traces {
     start = now
-    var ways_back = List<Node>()
+    ways_back.clear()
     for node in trace {
       branch = @branch_of[node]
-      previous_in_branch = trace.get(branch_seen[branch] - start)
-      if follows.is_inner(node) and previous_in_branch is some(last) and follows.is_end[last] {
+      if is_inner[node]
+          and trace.get(branch_seen[branch] - start) is some(previous_in_branch)
+          and follows.is_end[previous_in_branch] {
         round_start = max(node_seen[node], start)
         others
           .get_or_insert_by(node, () => List.filled_by(@branch_count, at => at))

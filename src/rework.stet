@@ -129,11 +129,11 @@ fn Trial.keeping_rounds_whole(self, candidates: [List<Activity>]) -> List<WayBac
     for activity in activities { way_of[activity] = way }
   }
 
-  var branch_seen = List.filled(@branch_count, -1)
+  var branch_seen = List.filled(@branch_count, -1), round_start = Map<WayIndex, Int>()
   for trace in @log {
     if trace.is_empty() { continue }
     branch_seen.fill(-1)
-    var round_start = Map<WayIndex, Int>()
+    round_start.clear()
     for now, activity in trace {
       if way_of.get(activity) is some(way) {
         start = round_start.get(way) else 0
